@@ -1,0 +1,110 @@
+// The memory that the collectors manage, and what it means for an object to be reachable.
+
+// A link is the number of the slot that it points at, so moving an object can break one.
+pub data Object { name: Text, links: List<Size> = [] }
+
+// The roots are the references that the program itself holds.
+pub type Memory { pub readonly slots: List<Object?>, pub readonly roots: List<Size> }
+  claim nothing_dangles(@slots, @roots)
+
+pub spec fn is_used(slots: [Object?], slot: Int) -> Bool {
+  0 <= slot < slots.size and slots[slot] is not none
+}
+
+pub spec fn links_of(slots: [Object?], slot: Int) -> [Size] {
+  if 0 <= slot < slots.size and slots[slot] is some(object) { object.links } else { [] }
+}
+
+// No root and no link points at a free slot.
+pub spec fn nothing_dangles(slots: [Object?], roots: [Size]) -> Bool {
+  (every root in roots { is_used(slots, root) }) and every slot in 0..slots.size {
+    every target in links_of(slots, slot) { is_used(slots, target) }
+  }
+}
+
+pub fn Memory.new(size: Size) -> Memory {
+  claim result.slots.size == size and result.roots.is_empty()
+  claim every slot in result.slots { slot is none }
+
+  Memory { slots: List.filled(size, none), roots: [] }
+}
+
+// Puts a memory together from what a collector has left.
+pub fn Memory.of(take slots: List<Object?>, take roots: List<Size>) -> Memory {
+  proved require nothing_dangles(slots, roots)
+  claim result.slots == old slots and result.roots == old roots
+
+  Memory { slots, roots }
+}
+
+pub fn Memory.has_object(self, slot: Size) -> Bool {
+  slot < @slots.size and @slots[slot] is not none
+}
+
+pub fn Memory.object(self, slot: Size) -> read Object {
+  require @has_object(slot)
+
+  @slots[slot] else never
+}
+
+pub fn Memory.slot_of(self, name: Str) -> Size? {
+  @slots.find_where(slot => slot is some(object) and object.name == name)
+}
+
+pub fn Memory.is_full(self) -> Bool { @slots.all(slot => slot is not none) }
+
+// Puts a new object in the first free slot, with a root that points at it.
+pub fn Memory.create(edit self, name: Str) -> Size {
+  require not @is_full()
+  claim result < @slots.size and (old @slots)[result] is none
+  claim @slots == (old @slots).with_item_at(result, Object { name })
+  claim @roots == old @roots + [result]
+
+  slot = @slots.find_where(each_slot => each_slot is none) else never
+  @slots[slot] = Object { name }
+  @roots.push(slot)
+  slot
+}
+
+// What a program can do to its references.
+pub type Change =
+  | hold(Size)
+  | drop(Size)
+  | link(from: Size, to: Size)
+  | unlink(from: Size, to: Size)
+
+pub fn Memory.allows(self, change: Change) -> Bool {
+  match change {
+    :hold(slot) => @has_object(slot)
+    :drop(slot) => @roots.has(slot)
+    :link(from, to) => @has_object(from) and @has_object(to)
+    :unlink(from, to) => @has_object(from) and @object(from).links.has(to)
+  }
+}
+
+pub fn Memory.apply(edit self, change: Change) {
+  require @allows(change)
+
+  // Changing a reference frees nothing and moves nothing.
+  claim @slots.size == old @slots.size
+  claim every slot in 0..@slots.size { @slots[slot]?.name == (old @slots)[slot]?.name }
+
+  match change {
+    :hold(slot) => @roots.push(slot)
+    :drop(slot) => remove_one(edit @roots, slot)
+    :link(from, to) => {
+      edit object = @slots[from] else never
+      object.links.push(to)
+    }
+    :unlink(from, to) => {
+      edit object = @slots[from] else never
+      remove_one(edit object.links, to)
+    }
+  }
+}
+
+fn remove_one(edit references: List<Size>, target: Size) {
+  require references.has(target)
+
+  _ = references.remove(references.find(target) else never)
+}
