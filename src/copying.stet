@@ -1,0 +1,174 @@
+// Cheney's copying collector: move what's reachable to a fresh area, and abandon the old one.
+import ./memory { Memory, Object, is_used, links_of }
+import ./reach { is_reachable }
+
+// A root or a link that pointed at `from` in the old area now points at `to` in the fresh one.
+// The first reference to an object moves it, and later ones find its forwarding address.
+pub data Redirect { from: Size, to: Size, is_first: Bool }
+
+pub type Step = started | root(Redirect) | link(Redirect) | scanned
+
+// The objects that have moved so far. `forwarding` has the new address for each old slot, and
+// `origins` has the old address for each new one.
+pub data Moves { forwarding: List<Size?>, origins: List<Size> }
+
+// The state of a pass. The queue is the objects that have moved but aren't yet in `scanned`.
+pub data Pass {
+  moves: Moves,
+  roots: List<Size> = [],  // The roots that have been redirected so far.
+  scanned: List<Object> = [],  // The start of the fresh area, where all links are redirected.
+  links: List<Size> = [],  // The links redirected so far of the object at the head of the queue.
+}
+
+pub data Copied { memory: Memory, forwarding: List<Size?> }
+
+// Each reference in `after` points where the one at its position in `before` was moved to.
+pub spec fn follows(forwarding: [Size?], before: [Size], after: [Size]) -> Bool {
+  after.size == before.size
+    and every at, target in before { target < forwarding.size and forwarding[target] == after[at] }
+}
+
+// Runs a full pass, and shows it to `watch` after each step.
+pub fn collect(memory: Memory, watch: fn(Step, Pass)) -> Copied {
+  claim result.memory.slots.size == memory.slots.size
+  claim result.forwarding.size == memory.slots.size
+
+  // Exactly the reachable objects move, each to a slot of its own, and nothing else remains.
+  claim every slot, to in result.forwarding { (to is not none) == is_reachable(memory, slot) }
+  claim every slot, to in result.forwarding {
+    every other in 0..slot { to is none or result.forwarding[other] != to }
+  }
+
+  claim every slot, object in result.memory.slots { object is none or result.forwarding.has(slot) }
+
+  // Each keeps its name, and every root and link follows its object.
+  claim follows(result.forwarding, memory.roots, result.memory.roots)
+  claim every slot, forward in result.forwarding {
+    if forward is some(to) {
+      is_used(result.memory.slots, to)
+        and result.memory.slots[to]?.name == memory.slots[slot]?.name
+        and follows(
+          result.forwarding,
+          links_of(memory.slots, slot),
+          links_of(result.memory.slots, to),
+        )
+    }
+  }
+
+  var pass = Pass { moves: Moves { forwarding: List.filled(memory.slots.size, none), origins: [] } }
+  watch(:started, pass)
+  pass.redirect_roots(memory, watch)
+
+  while pass.scanned.size < pass.moves.origins.size {
+    invariant is_consistent(pass.moves, memory)
+      and has_true_copies(pass.moves, pass.scanned, memory)
+    invariant follows(pass.moves.forwarding, memory.roots, pass.roots) and pass.links.is_empty()
+
+    pass.scan_next(memory, watch)
+  }
+
+  proof all_reachable_moved(memory, pass)
+  Copied {
+    memory: Memory.of(fresh_area(pass.scanned, memory.slots.size), pass.roots),
+    forwarding: pass.moves.forwarding,
+  }
+}
+
+fn Pass.redirect_roots(edit self, memory: Memory, watch: fn(Step, Pass)) {
+  proved require is_consistent(@moves, memory) and @roots.is_empty()
+  claim is_consistent(@moves, memory) and follows(@moves.forwarding, memory.roots, @roots)
+  claim @scanned == old @scanned and @links == old @links
+
+  proof reach.roots_are_reachable(memory)
+  for at, root in memory.roots {
+    invariant is_consistent(@moves, memory)
+      and follows(@moves.forwarding, memory.roots[..at], @roots)
+
+    redirect = @moves.redirect(memory, root)
+    @roots.push(redirect.to)
+    watch(:root(redirect), self)
+  }
+}
+
+fn Pass.scan_next(edit self, memory: Memory, watch: fn(Step, Pass)) {
+  proved require is_consistent(@moves, memory) and has_true_copies(@moves, @scanned, memory)
+  proved require @scanned.size < @moves.origins.size and @links.is_empty()
+  claim is_consistent(@moves, memory) and has_true_copies(@moves, @scanned, memory)
+  claim extends(@moves, old @moves) and @roots == old @roots and @links.is_empty()
+
+  origin = @moves.origins[@scanned.size]
+  object = memory.object(origin)
+  proof reach.links_are_reachable(memory, origin)
+  for at, target in object.links {
+    invariant is_consistent(@moves, memory) and extends(@moves, old @moves)
+    invariant follows(@moves.forwarding, object.links[..at], @links)
+
+    redirect = @moves.redirect(memory, target)
+    @links.push(redirect.to)
+    watch(:link(redirect), self)
+  }
+
+  @scanned.push(Object { name: object.name, links: replace(edit @links, []) })
+  watch(:scanned, self)
+}
+
+fn Moves.redirect(edit self, memory: Memory, from: Size) -> Redirect {
+  require memory.has_object(from)
+  proved require is_consistent(self, memory) and is_reachable(memory, from)
+  claim is_consistent(self, memory) and extends(self, old self)
+  claim @forwarding[from] == result.to
+
+  if @forwarding[from] is some(to) { return Redirect { from, to, is_first: false } }
+  to = @origins.size
+  @origins.push(from)
+  @forwarding[from] = to
+  Redirect { from, to, is_first: true }
+}
+
+fn fresh_area(objects: [Object], size: Size) -> List<Object?> {
+  proved require objects.size <= size
+  claim result.size == size
+  claim every slot, object in result {
+    if slot < objects.size { object == objects[slot] } else { object is none }
+  }
+
+  var slots: List<Object?> = List.filled(size, none)
+  for slot, object in objects { slots[slot] = object }
+  slots
+}
+
+// The two tables are each other's inverse, and only reachable objects are in them.
+spec fn is_consistent(moves: Moves, memory: Memory) -> Bool {
+  moves.forwarding.size == memory.slots.size
+    and moves.origins.size == moves.forwarding.count(to => to is not none)
+    and (every to, from in moves.origins {
+      is_used(memory.slots, from) and is_reachable(memory, from) and moves.forwarding[from] == to
+    })
+    and every from, forward in moves.forwarding {
+      if forward is some(to) { to < moves.origins.size and moves.origins[to] == from }
+    }
+}
+
+// An object that has moved stays where it was put.
+spec fn extends(later: Moves, earlier: Moves) -> Bool {
+  earlier.origins.is_prefix_of(later.origins)
+    and later.forwarding.size == earlier.forwarding.size
+    and every from, to in earlier.forwarding { to is none or later.forwarding[from] == to }
+}
+
+spec fn has_true_copies(moves: Moves, scanned: [Object], memory: Memory) -> Bool {
+  scanned.size <= moves.origins.size and every slot, object in scanned {
+    is_used(memory.slots, moves.origins[slot])
+      and memory.slots[moves.origins[slot]]?.name == object.name
+      and follows(moves.forwarding, links_of(memory.slots, moves.origins[slot]), object.links)
+  }
+}
+
+proof fn all_reachable_moved(memory: Memory, pass: Pass) {
+  require is_consistent(pass.moves, memory) and has_true_copies(pass.moves, pass.scanned, memory)
+  require follows(pass.moves.forwarding, memory.roots, pass.roots)
+  require pass.scanned.size == pass.moves.origins.size
+  claim every slot, to in pass.moves.forwarding { (to is not none) == is_reachable(memory, slot) }
+
+  reach.closed_has_all_reachable(memory, pass.moves.forwarding.map(to => to is not none))
+}
