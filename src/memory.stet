@@ -108,3 +108,22 @@ fn remove_one(edit references: List<Size>, target: Size) {
 
   _ = references.remove(references.find(target) else never)
 }
+
+pub fn Memory.after(self, change: Change) -> Memory {
+  require @allows(change)
+
+  var changed = self
+  changed.apply(change)
+  changed
+}
+
+// Removes an object that nothing refers to.
+pub fn Memory.free(edit self, slot: Size) -> Object {
+  require @has_object(slot)
+  proved require not @roots.has(slot)
+  proved require every from in 0..@slots.size { not links_of(@slots, from).has(slot) }
+  claim @slots == (old @slots).with_item_at(slot, none) and @roots == old @roots
+  claim (old @slots)[slot] == result
+
+  @slots[slot].take() else never
+}

@@ -1,0 +1,163 @@
+// Reference counting: free an object as soon as nothing refers to it.
+import ./memory { Change, Memory, Object, is_used, links_of }
+import ./reach { is_reachable }
+
+pub type Step = changed | freed(slot: Size, object: Object)
+
+// The state while a change takes effect. The queue has the objects whose count has reached zero.
+pub data Cascade { memory: Memory, counts: List<Int>, queue: List<Size> = [] }
+
+pub type Counted { pub readonly memory: Memory, pub readonly counts: List<Int> }
+  claim counts_are_right(@memory, @counts)
+  // Whatever nothing refers to has been freed.
+  claim every slot, count in @counts {
+    if is_used(@memory.slots, slot) { count > 0 }
+  }
+
+pub spec fn counts_are_right(memory: Memory, counts: [Int]) -> Bool {
+  counts.size == memory.slots.size
+    and every slot, count in counts { count == references_to(memory, slot) }
+}
+
+pub spec fn references_to(memory: Memory, target: Size) -> Int {
+  memory.roots.count_of(target) + memory.slots.sum(slot => links_to(slot, target))
+}
+
+pub spec fn links_to(slot: Object?, target: Size) -> Int {
+  claim result >= 0
+
+  if slot is some(object) { object.links.count_of(target) } else { 0 }
+}
+
+pub fn Counted.new(size: Size) -> Counted {
+  claim result.memory.slots.size == size
+
+  Counted { memory: Memory(size), counts: List.filled(size, 0) }
+}
+
+pub fn Counted.create(edit self, name: Str) -> Size {
+  require not @memory.is_full()
+  claim result < @counts.size and (old @memory).slots[result] is none
+  claim @memory.slots == (old @memory).slots.with_item_at(result, Object { name })
+
+  slot = @memory.create(name)
+  @counts[slot] += 1
+  slot
+}
+
+// Makes the change and frees what that leaves without a reference. `watch` sees each step.
+pub fn Counted.apply(edit self, change: Change, watch: fn(Step, Cascade)) {
+  require @memory.allows(change)
+  claim keeps_reachable((old @memory).after(change), @memory)
+
+  var cascade = Cascade(@memory, @counts, change)
+  watch(:changed, cascade)
+  cascade.drain(watch)
+  self = Counted { memory: cascade.memory, counts: cascade.counts }
+}
+
+// Nothing has changed, except that some unreachable objects are gone.
+pub spec fn keeps_reachable(before: Memory, after: Memory) -> Bool {
+  after.slots.size == before.slots.size
+    and after.roots == before.roots
+    and every slot, object in after.slots {
+      object == before.slots[slot] or (object is none and not is_reachable(before, slot))
+    }
+}
+
+fn Cascade.new(memory: Memory, counts: [Int], change: Change) -> Cascade {
+  require memory.allows(change)
+  proved require counts_are_right(memory, counts)
+  proved require every slot, count in counts {
+    if is_used(memory.slots, slot) { count > 0 }
+  }
+
+  claim result.memory == memory.after(change) and is_sound(result)
+
+  var cascade = Cascade { memory: memory.after(change), counts }
+  match change {
+    :hold(target) | :link(_, target) => cascade.counts[target] += 1
+    :drop(target) | :unlink(_, target) => cascade.release([target])
+  }
+
+  cascade
+}
+
+fn Cascade.drain(edit self, watch: fn(Step, Cascade)) {
+  proved require is_sound(self)
+  claim is_sound(self) and @queue.is_empty() and keeps_reachable(old @memory, @memory)
+
+  while not @queue.is_empty() {
+    invariant is_sound(self) and only_frees(old @memory, @memory)
+
+    step = @free_next()
+    watch(step, self)
+  }
+
+  proof reachable_remain(old @memory, @memory)
+}
+
+fn Cascade.free_next(edit self) -> Step {
+  proved require is_sound(self) and not @queue.is_empty()
+  claim is_sound(self) and only_frees(old @memory, @memory)
+
+  slot = @queue.remove(0)
+  prove @queue.count_of(slot) == 0
+  prove every other in @queue { other != slot and is_used(@memory.slots, other) }
+  proof unreferenced(@memory, slot)
+  object = @memory.free(slot)
+  @release(object.links)
+  :freed(slot, object)
+}
+
+// Takes one off the count of each target, and queues those that reach zero.
+fn Cascade.release(edit self, targets: [Size]) {
+  proved require every target in targets { is_used(@memory.slots, target) }
+  proved require @counts.size == @memory.slots.size and queues_the_zeros(self)
+  proved require every slot, count in @counts { count >= targets.count_of(slot) }
+  claim @memory == old @memory and @counts.size == old @counts.size and queues_the_zeros(self)
+  claim every slot, count in @counts { count == (old @counts)[slot] - targets.count_of(slot) }
+
+  for at, target in targets {
+    invariant @counts.size == old @counts.size and queues_the_zeros(self)
+    invariant every slot, count in @counts {
+      count == (old @counts)[slot] - targets[..at].count_of(slot)
+    }
+
+    prove targets[..at].count_of(target) < targets.count_of(target)
+    @counts[target] -= 1
+    if @counts[target] == 0 { @queue.push(target) }
+  }
+}
+
+spec fn is_sound(cascade: Cascade) -> Bool {
+  counts_are_right(cascade.memory, cascade.counts) and queues_the_zeros(cascade)
+}
+
+// The queue has each object whose count is zero, just once, and nothing else.
+spec fn queues_the_zeros(cascade: Cascade) -> Bool {
+  (every slot in cascade.queue { is_used(cascade.memory.slots, slot) })
+    and every slot, count in cascade.counts {
+      cascade.queue.count_of(slot) == Int(count == 0 and is_used(cascade.memory.slots, slot))
+    }
+}
+
+spec fn only_frees(before: Memory, after: Memory) -> Bool {
+  after.slots.size == before.slots.size
+    and after.roots == before.roots
+    and every slot, object in after.slots { object is none or object == before.slots[slot] }
+}
+
+proof fn unreferenced(memory: Memory, target: Size) {
+  require references_to(memory, target) == 0
+  claim not memory.roots.has(target)
+  claim every from in 0..memory.slots.size { not links_of(memory.slots, from).has(target) }
+}
+
+// No reference in what's left dangles, so a path from a root can't lead out of it.
+proof fn reachable_remain(before: Memory, after: Memory) {
+  require only_frees(before, after)
+  claim keeps_reachable(before, after)
+
+  reach.closed_has_all_reachable(before, after.slots.map(slot => slot is not none))
+}

@@ -1,0 +1,45 @@
+import ./samples { layout }
+
+// Three objects, a, b and c, of which the program holds only a.
+fn three_objects(links: [(Size, Size)]) -> Counted {
+  var counted = Counted(4)
+  for name in "a b c".words() { _ = counted.create(name) }
+  for (from, to) in links {
+    counted.apply(:link(from, to), (_, _) => {})
+  }
+
+  for slot in 1..3 {
+    counted.apply(:drop(slot), (_, _) => {})
+  }
+
+  counted
+}
+
+test "dropping the top of a tree frees it all, through the queue" {
+  var counted = three_objects([(0, 2), (0, 1)])
+  var seen = List<Text>()
+  counted.apply(
+    :drop(0),
+    (_, cascade) => seen.push("{layout(cascade.memory.slots)} {cascade.queue}"),
+  )
+  expect seen == ["abc. [0]", ".bc. [2, 1]", ".b.. [1]", ".... []"]
+}
+
+test "an object with two references outlives the first" {
+  var counted = three_objects([(0, 1), (0, 2), (1, 2)])
+  expect counted.counts == [1, 1, 2, 0]
+  counted.apply(:unlink(0, 1), (_, _) => {})
+  expect layout(counted.memory.slots) == "a.c." and counted.counts == [1, 0, 1, 0]
+}
+
+test "an abandoned ring is kept" {
+  var counted = three_objects([(0, 1), (1, 2), (2, 1)])
+  counted.apply(:drop(0), (_, _) => {})
+  expect layout(counted.memory.slots) == ".bc." and counted.counts == [0, 1, 1, 0]
+}
+
+test "an object that links to itself is kept, with what it holds" {
+  var counted = three_objects([(0, 0), (0, 2)])
+  counted.apply(:drop(0), (_, _) => {})
+  expect layout(counted.memory.slots) == "a.c."
+}
