@@ -1,0 +1,119 @@
+// Reads the lecturer's script. Whether its names make sense is checked later, in program.stet.
+import unicode
+
+pub type SlotCount = Size where it >= 1
+
+pub data Script { title: Text, memory_size: SlotCount, lines: List<Line> }
+
+// A line such as `new a b` has an action for each object.
+pub data Line { number: Int, text: Text, actions: List<Action> }
+
+pub type Action = create(Text) | change(Change) | collect | say(Text)
+
+pub type Change =
+  | hold(Text)
+  | drop(Text)
+  | link(from: Text, to: Text)
+  | unlink(from: Text, to: Text)
+
+pub data Mistake { line_number: Int, message: Text }
+
+type BadLine { message: Text }
+
+const default_title = "Garbage collectors side by side"
+
+pub fn parse(source: Str) -> Script {
+  var title: Text? = none, memory_size: SlotCount? = none, lines = List<Line>()
+  for index, line in source.trim_prefix("\u{feff}").lines() {
+    number = index + 1
+    (command, rest) = split_command(line)
+    {
+      match command {
+        "" => {}
+        "title" if title is none => title = parse_words(command, rest)
+        "memory" if memory_size is none => memory_size = parse_slot_count(rest)
+        "title" | "memory" => fail BadLine { message: "a script can have only one {command} line" }
+        else => {
+          text = "{command} {rest}"
+          lines.push(Line { number, text: text.trim(), actions: parse_actions(command, rest) })
+        }
+      }
+    } catch e {
+      fail Mistake { line_number: number, message: e.message }
+    }
+  }
+
+  Script {
+    title: title else default_title,
+    memory_size: memory_size else room_for_all(lines),
+    lines,
+  }
+}
+
+fn room_for_all(lines: [Line]) -> SlotCount {
+  max(1, lines.sum(line => line.actions.count(action => action is :create(_))))
+}
+
+// A # starts a comment, except in words for the audience, which may mention C#.
+fn split_command(line: Str) -> (Str, Str) {
+  (command, rest) =
+    unicode.split_prefix_where(unicode.trim(line), c => not c.is_space() and c != '#')
+  (command, unicode.trim(if command is "say" | "title" { rest } else { rest.cut('#').0 }))
+}
+
+fn parse_actions(command: Str, rest: Str) -> List<Action> {
+  match command {
+    "new" => parse_names(command, rest).map(name => Action.create(name))
+    "hold" => parse_names(command, rest).map(name => Action.change(:hold(name)))
+    "drop" => parse_names(command, rest).map(name => Action.change(:drop(name)))
+    "link" => parse_chain(command, rest).map(((from, to)) => Action.change(:link(from, to)))
+    "unlink" => parse_chain(command, rest).map(((from, to)) => Action.change(:unlink(from, to)))
+    "say" => [:say(parse_words(command, rest))]
+    "collect" if rest.is_empty() => [:collect]
+    "collect" => fail BadLine { message: "expected nothing after collect" }
+    else => fail BadLine {
+      message: "'{command}' isn't a command: use new, link, unlink, drop, hold, collect, say, title or memory",
+    }
+  }
+}
+
+fn parse_words(command: Str, rest: Str) -> Text {
+  if rest.is_empty() {
+    fail BadLine { message: "expected some words after {command}" }
+  }
+
+  rest
+}
+
+fn parse_slot_count(text: Str) -> SlotCount {
+  if text.parse_digits(10) is some(number) and SlotCount.of(number) is some(count) { return count }
+  fail BadLine { message: "expected a number of slots from 1 up, as in: memory 8" }
+}
+
+fn parse_names(command: Str, rest: Str) -> List<Text> {
+  if rest.is_empty() {
+    fail BadLine { message: "expected one or more names, as in: {command} a b" }
+  }
+
+  unicode.words(rest).map(parse_name)
+}
+
+// `a -> b -> c` gives (a, b) and (b, c).
+fn parse_chain(command: Str, rest: Str) -> List<(Text, Text)> {
+  parts = rest.split_text("->").list()
+  if parts.size < 2 or parts.any(part => unicode.words(part).size != 1) {
+    fail BadLine { message: "expected names joined by arrows, as in: {command} a -> b" }
+  }
+
+  names = parts.map(part => parse_name(unicode.trim(part)))
+  List.filled_by(names.size - 1, at => (names[at], names[at + 1]))
+}
+
+fn parse_name(word: Str) -> Text {
+  name = unicode.nfc(word)
+  if not name.chars.all(c => unicode.is_letter(c) or c.is_digit() or c == '_') {
+    fail BadLine { message: "'{word}' can't be a name: use letters, digits and _" }
+  }
+
+  name
+}

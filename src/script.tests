@@ -1,0 +1,51 @@
+fn actions(source: Str) -> List<Action> { parse(source).lines.flat_map(line => line.actions) }
+
+fn mistake(source: Str) -> Text {
+  _ = parse(source) catch e { return "{e.line_number}: {e.message}" }
+  "none"
+}
+
+test "each command" {
+  expect actions("new a b_2") == [:create("a"), :create("b_2")]
+  expect actions("drop a\nhold a") == [:change(:drop("a")), :change(:hold("a"))]
+  expect actions("link a -> b->c") == [:change(:link("a", "b")), :change(:link("b", "c"))]
+  expect actions("unlink a -> a") == [:change(:unlink("a", "a"))]
+  expect actions("collect\nsay Look here.") == [:collect, :say("Look here.")]
+}
+
+test "the title and the memory's size, and their defaults" {
+  expect parse("title Rings\nmemory 5") == Script { title: "Rings", memory_size: 5, lines: [] }
+  expect parse("") == Script { title: default_title, memory_size: 1, lines: [] }
+  expect parse("new a b\ndrop a\nnew c").memory_size == 3
+}
+
+test "comments, blank lines and a file from Windows" {
+  expect parse("\u{feff}# A demo\r\n\r\n\tnew\ta  # the first\r\ncollect#now").lines == [
+    Line { number: 3, text: "new a", actions: [:create("a")] },
+    Line { number: 4, text: "collect", actions: [:collect] },
+  ]
+  expect actions("say C# marks too") == [:say("C# marks too")]
+}
+
+test "a name is the same however its accents are encoded" {
+  expect actions("new cafe\u{301} 木") == [:create("caf\u{e9}"), :create("木")]
+}
+
+test "a mistake says where it is and what to write" {
+  expect mistake("new a\n\nfree a").starts_with("3: 'free' isn't a command: use new, link,")
+  expect mistake("new") == "1: expected one or more names, as in: new a b"
+  expect mistake("new a, b") == "1: 'a,' can't be a name: use letters, digits and _"
+  expect mistake("collect a") == "1: expected nothing after collect"
+  expect mistake("say ") == "1: expected some words after say"
+  expect mistake("memory 2\nmemory 3") == "2: a script can have only one memory line"
+}
+
+test "a broken chain is refused" {
+  chain = each("", "a", "a b", "a ->", "-> b", "a -> b c", "a -> -> b")
+  expect mistake("link {chain}") == "1: expected names joined by arrows, as in: link a -> b"
+}
+
+test "a size that isn't a count of slots is refused" {
+  size = each("", "0", "-1", "2.5", "many", "99999999999999999999")
+  expect mistake("memory {size}") == "1: expected a number of slots from 1 up, as in: memory 8"
+}
