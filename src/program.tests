@@ -1,0 +1,38 @@
+// Returns the reachable names at the script's end, or why it was refused.
+fn outcome(source: Str) -> Text {
+  parsed = script.parse(source)
+  var program = Program(parsed.memory_size)
+  for action in parsed.lines.flat_map(line => line.actions) {
+    program.apply(action) catch e { return e.message }
+  }
+
+  program.reachable().keys().sorted().join(" ")
+}
+
+test "an object is reachable while a root leads to it" {
+  expect outcome("new a b c\nlink a -> b\ndrop b c") == "a b"
+  expect outcome("new a b\nlink a -> b -> a\ndrop a b") == ""
+  expect outcome("new a b\nlink a -> b\ndrop b\nhold b\ndrop a") == "b"
+  expect outcome("new a b\nlink a -> b\ndrop b\nunlink a -> b") == "a"
+}
+
+test "garbage can't be touched" {
+  line = each("hold b", "drop b", "link a -> b", "link b -> a", "unlink b -> a")
+  expect outcome("new a b\ndrop b\n{line}")
+    == "b is unreachable by now, so the program can't use it"
+}
+
+test "a slip in the script is refused" {
+  expect outcome("new a\nlink a -> b") == "there's no object called b"
+  expect outcome("new a\ndrop a\nnew a") == "the name a has been used already"
+  expect outcome("new a\nhold a") == "a root holds a already"
+  expect outcome("new a b\nlink a -> b\ndrop b b") == "no root holds b"
+  expect outcome("new a\nlink a -> a -> a") == "a links to a already"
+  expect outcome("new a b\nunlink a -> b") == "a has no link to b"
+}
+
+test "only reachable objects count against the memory's size" {
+  expect outcome("memory 2\nnew a b\ndrop a\nnew c") == "b c"
+  expect outcome("memory 2\nnew a b c")
+    == "there's no room for c, since reachable objects fill the memory's 2 slots"
+}
