@@ -1,0 +1,71 @@
+// What one collector shows at one moment. A frame says what there is to see, but not how it looks.
+import ./memory { Object }
+
+pub data Frame {
+  cells: List<Cell>,  // The slots of every area, one area after another.
+  roots: List<Size>,
+  caption: Text,
+  totals: Totals,
+  area_titles: List<Text> = ["memory"],
+  queue: List<Size> = [],
+  focus: Size? = none,  // The slot that the collector is working on.
+  warning: Text? = none,
+}
+
+pub type Cell = free | just_freed(name: Text) | object(Occupant) | forwarding(name: Text, to: Size)
+
+pub data Occupant {
+  name: Text,
+  links: List<Size>,
+  is_reachable: Bool,
+  status: Status = :idle,
+  count: Int? = none,
+}
+
+pub type Status = idle | queued | kept | leaked
+
+// How many objects have been freed, and how many moves made, since the script began.
+pub data Totals { freed: Int = 0, moved: Int = 0 }
+
+// The garbage is a part of what's used.
+pub data Usage { used: Int, free: Int, garbage: Int }
+
+pub fn Frame.usage(self) -> Usage {
+  claim result.used + result.free == @cells.size
+
+  Usage {
+    used: @cells.count(cell => cell is :object(_) | :forwarding(_, _)),
+    free: @cells.count(cell => cell is :free | :just_freed(_)),
+    garbage: @cells.count(cell => cell is :object(occupant) and not occupant.is_reachable),
+  }
+}
+
+pub fn Frame.occupants(self) -> List<Occupant> {
+  @cells.filter_map(cell => if cell is :object(occupant) { occupant } else { none })
+}
+
+pub fn Frame.occupant(self, slot: Size) -> edit Occupant {
+  match edit @cells[slot] {
+    :object(occupant) => occupant
+    else => panic("the collector named a slot that has no object")
+  }
+}
+
+pub fn Frame.enqueue(edit self, slot: Size) {
+  @queue.push(slot)
+  @occupant(slot).status = :queued
+}
+
+pub fn cells_of(slots: [Object?], reachable: Set<Text>) -> List<Cell> {
+  claim result.size == slots.size
+
+  slots.map(slot => if slot is some(object) { cell_of(object, reachable) } else { Cell.free })
+}
+
+pub fn cell_of(object: Object, reachable: Set<Text>) -> Cell {
+  :object(Occupant {
+    name: object.name,
+    links: object.links,
+    is_reachable: reachable.has(object.name),
+  })
+}

@@ -1,0 +1,117 @@
+// Plays a script under reference counting, and tells what happens.
+import ../counting { Cascade, Counted }
+import ../frame { Frame, Totals }
+import ../leaks { Leaks }
+import ../memory { Memory }
+import ../script { Action, Change }
+import ./naming
+
+pub type CountingLane { counted: Counted, totals: Totals = Totals {}, has_stopped: Bool = false }
+
+pub fn CountingLane.new(size: Size) -> CountingLane { CountingLane { counted: Counted(size) } }
+
+pub fn CountingLane.opening(self) -> Frame {
+  @at_rest(
+    Set(),
+    "Each object counts the references to it, and is freed the moment that its count reaches 0.",
+  )
+}
+
+// `reachable` has the names that the program can reach once the action is done.
+pub fn CountingLane.play(edit self, action: Action, reachable: Set<Text>) -> List<Frame> {
+  if @has_stopped { return [] }
+  match action {
+    :create(name) => [@create(name, reachable)]
+    :change(change) => @change(change, reachable)
+    :collect => [@at_rest(reachable, "Counting has no pass to run.")]
+    :say(_) => []
+  }
+}
+
+fn CountingLane.create(edit self, name: Str, reachable: Set<Text>) -> Frame {
+  if @counted.memory.is_full() {
+    @has_stopped = true
+    return @at_rest(
+      reachable,
+      "Out of memory! Garbage has left no slot for {name}, so this run stops here.",
+    )
+  }
+
+  slot = @counted.create(name)
+  @at_rest(reachable, "{name} takes slot {slot}. Its root gives it a count of 1.")
+}
+
+fn CountingLane.change(edit self, change: Change, reachable: Set<Text>) -> List<Frame> {
+  resolved = naming.resolve(@counted.memory, change)
+  (target, direction) = match resolved {
+    :hold(slot) | :link(_, slot) => (slot, "rises")
+    :drop(slot) | :unlink(_, slot) => (slot, "falls")
+  }
+
+  var frames = List<Frame>()
+  @counted.apply(resolved, (step, cascade) => match step {
+    :changed => {
+      effect =
+        "{cascade.memory.object(target).name}'s count {direction} to {cascade.counts[target]}"
+      frames.push(show(cascade, reachable, @totals, "{naming.describe(change)}, so {effect}."))
+    }
+    :freed(slot, object) => {
+      @totals.freed += 1
+      var caption = "Nothing refers to {object.name}, so it's freed."
+      if not object.links.is_empty() {
+        caption += " That takes a reference away from {naming.list(cascade.memory, object.links)}."
+      }
+
+      var shown = show(cascade, reachable, @totals, caption)
+      shown.cells[slot] = :just_freed(object.name)
+      shown.focus = slot
+      frames.push(shown)
+    }
+  })
+
+  frames
+}
+
+fn CountingLane.at_rest(self, reachable: Set<Text>, caption: Str) -> Frame {
+  show(Cascade { memory: @counted.memory, counts: @counted.counts }, reachable, @totals, caption)
+}
+
+fn show(cascade: Cascade, reachable: Set<Text>, totals: Totals, caption: Str) -> Frame {
+  memory = cascade.memory
+  leaked = leaks.find(memory, reachable)
+  var shown = Frame {
+    cells: frame.cells_of(memory.slots, reachable),
+    roots: memory.roots,
+    caption,
+    totals,
+    warning: ring_warning(memory, leaked),
+  }
+
+  for slot, count in cascade.counts {
+    if memory.has_object(slot) { shown.occupant(slot).count = count }
+  }
+
+  for slot in leaked.rings.flat_map(ring => ring) + leaked.stuck {
+    shown.occupant(slot).status = :leaked
+  }
+
+  for slot in cascade.queue { shown.enqueue(slot) }
+  shown
+}
+
+fn ring_warning(memory: Memory, leaked: Leaks) -> Text? {
+  if leaked.rings.is_empty() { return none }
+  rings = leaked.rings.map(ring => {
+    members = naming.list(memory, ring)
+    if ring.size == 1 { "{members}, which links to itself" } else { members }
+  })
+
+  heading = if rings.size == 1 { "Abandoned ring" } else { "Abandoned rings" }
+  var warning = "{heading}: {rings.join("; ")}."
+  warning += " A ring's own links keep its counts above 0, so counting alone can't free it."
+  if not leaked.stuck.is_empty() {
+    warning += " That also traps {naming.list(memory, leaked.stuck)}."
+  }
+
+  warning
+}

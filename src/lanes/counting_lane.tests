@@ -1,0 +1,39 @@
+import ./sketches { sketch }
+
+fn play(size: Size, source: Str) -> List<Frame> {
+  var lane = CountingLane(size)
+  sketches.last_frames(source, (action, reachable) => lane.play(action, reachable))
+}
+
+test "a cascade is shown one object at a time" {
+  frames = play(2, "new a b\nlink a -> b\ndrop b a")
+  expect frames.map(sketch) == ["a?>1 b | [] | [0]", "-a b? | [] | [1]", ". -b | [] | []"]
+  expect frames.map(shown => shown.totals.freed) == [0, 1, 2]
+  expect frames[0].occupant(0).count == 0 and frames[0].occupant(1).count == 1
+  expect frames[0].caption == "The root that held a is dropped, so a's count falls to 0."
+  expect frames[1].caption
+    == "Nothing refers to a, so it's freed. That takes a reference away from b."
+  expect frames.all(shown => shown.warning is none)
+}
+
+test "a ring is pointed out once it's abandoned, and not before" {
+  ring = "new a b c\nlink a -> b -> a -> c\ndrop b c"
+  expect play(3, ring)[0].warning is none
+
+  frames = play(3, "{ring} a")
+  expect frames.map(sketch) == ["a!>1>2 b!>0 c! | [] | []"]
+  expect frames[0].warning
+    == "Abandoned ring: a and b. A ring's own links keep its counts above 0, so counting alone can't free it. That also traps c."
+}
+
+test "every ring is named" {
+  frames = play(4, "new a b c d\nlink a -> b -> c -> a\nlink d -> d\ndrop d c b a")
+  expect frames[0].warning is some(warning)
+    and warning.starts_with("Abandoned rings: a, b and c; d, which links to itself. ")
+}
+
+test "the run stops when rings have filled the memory" {
+  filled = "new a b\nlink a -> b -> a\ndrop a b\nnew c"
+  expect play(2, filled)[0].caption.starts_with("Out of memory! Garbage has left no slot for c")
+  expect play(2, "{filled}\ndrop c").is_empty()
+}

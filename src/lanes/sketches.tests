@@ -1,0 +1,40 @@
+// Helpers that let a test play a script on one lane, and read a frame as a line of text.
+import ../frame { Cell, Frame, Status }
+import ../program { Program }
+import ../script { Action }
+
+// Returns the frames of the script's last action.
+pub fn last_frames(source: Str, play: fn(Action, Set<Text>) -> List<Frame>) -> List<Frame> {
+  parsed = script.parse(source)
+  var program = Program(parsed.memory_size), frames = List<Frame>()
+  for action in parsed.lines.flat_map(line => line.actions) {
+    program.apply(action)
+    frames = play(action, program.reachable())
+  }
+
+  frames
+}
+
+// The cells, then the roots, then the queue.
+pub fn sketch(frame: Frame) -> Text {
+  "{frame.cells.map(sketch_cell).join(" ")} | {frame.roots} | {frame.queue}"
+}
+
+fn sketch_cell(cell: Cell) -> Text {
+  match cell {
+    :free => "."
+    :just_freed(name) => "-{name}"
+    :forwarding(_, to) => "@{to}"
+    :object(occupant) => {
+      links = occupant.links.map(slot => ">{slot}").join("")
+      "{occupant.name}{status_sign(occupant.status)}{links}"
+    }
+  }
+}
+
+table status_sign(status: Status) -> Str {
+  :idle   => ""
+  :queued => "?"
+  :kept   => "+"
+  :leaked => "!"
+}
