@@ -1,0 +1,99 @@
+// The frames of one pass of the copying collector.
+part of tracing_lane
+
+fn TracingLane.copying_pass(edit self, reachable: Set<Text>, reason: Str) -> List<Frame> {
+  var frames = List<Frame>()
+  copied = copying.collect(@memory, (step, pass) => {
+    frames.push(@show_copying(step, pass, reachable, @copying_caption(step, pass, reason)))
+  })
+
+  var left_behind = List<(Size, Text)>()
+  for slot, content in @memory.slots {
+    if content is some(object) and copied.forwarding[slot] is none {
+      left_behind.push((@area_start + slot, object.name))
+    }
+  }
+
+  moved = copied.forwarding.count(to => to is not none)
+  @totals = Totals { freed: @totals.freed + left_behind.size, moved: @totals.moved + moved }
+  @area_start = @fresh_start()
+  @memory = copied.memory
+
+  outcome = "The pass moved {moved.with_noun("object", "objects")}, and freed {left_behind.size} without a visit."
+  var closing = @at_rest(reachable, "The whole old area is freed at once. {outcome}")
+  for (cell, name) in left_behind { closing.cells[cell] = :just_freed(name) }
+  frames.push(closing)
+  frames
+}
+
+fn TracingLane.fresh_start(self) -> Size { @memory.slots.size - @area_start }
+
+fn TracingLane.show_copying(
+  self,
+  step: copying.Step,
+  pass: copying.Pass,
+  reachable: Set<Text>,
+  caption: Str,
+) -> Frame {
+  var shown = @at_rest(reachable, caption)
+  shown.area_titles = @titles_by_area("old area", "fresh area")
+  shown.roots = @partly_redirected(@memory.roots, pass.roots)
+  shown.totals.moved += pass.moves.origins.size
+
+  head = pass.scanned.size
+  for slot, origin in pass.moves.origins {
+    original = @memory.object(origin)
+    redirected: [Size] = if slot < head {
+      pass.scanned[slot].links
+    } else if slot == head {
+      pass.links
+    } else {
+      []
+    }
+
+    moved = Object { name: original.name, links: @partly_redirected(original.links, redirected) }
+
+    cell = @fresh_start() + slot
+    shown.cells[@area_start + origin] = :forwarding(original.name, cell)
+    shown.cells[cell] = frame.cell_of(moved, reachable)
+    if slot < head { shown.occupant(cell).status = :kept } else { shown.enqueue(cell) }
+  }
+
+  shown.focus = match step {
+    :started | :root(_) => none
+    :link(_) => @fresh_start() + head
+    :scanned => @fresh_start() + head - 1
+  }
+
+  shown
+}
+
+// The first references point into the fresh area by now, and the rest still point into the old one.
+fn TracingLane.partly_redirected(self, original: [Size], redirected: [Size]) -> List<Size> {
+  offset(redirected, @fresh_start()) + offset(original[redirected.size..], @area_start)
+}
+
+fn TracingLane.copying_caption(self, step: copying.Step, pass: copying.Pass, reason: Str) -> Text {
+  match step {
+    :started => "{reason} The fresh area is empty."
+    :root(redirect) => "A root points at {@redirect_caption(redirect)}"
+    :link(redirect) => {
+      owner = @memory.object(pass.moves.origins[pass.scanned.size])
+      "{owner.name} links to {@redirect_caption(redirect)}"
+    }
+    :scanned => {
+      done = pass.scanned[pass.scanned.size - 1]
+      "{done.name} has no links into the old area, so it leaves the queue."
+    }
+  }
+}
+
+fn TracingLane.redirect_caption(self, redirect: copying.Redirect) -> Text {
+  name = @memory.object(redirect.from).name
+  cell = @fresh_start() + redirect.to
+  if redirect.is_first {
+    "{name}, so {name} moves to slot {cell} and joins the queue. It leaves a forwarding address."
+  } else {
+    "{name}, which has moved already. The arrow follows its forwarding address to slot {cell}."
+  }
+}

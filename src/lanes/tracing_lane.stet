@@ -1,0 +1,83 @@
+// Plays a script under marking or copying, and tells what happens. The two only differ in their
+// passes, which they run when the script says so or the memory is full.
+part marking_pass, copying_pass
+
+import ../copying
+import ../frame { Cell, Frame, Totals }
+import ../marking
+import ../memory { Memory, Object }
+import ../script { Action }
+import ./naming
+
+pub type Tracer = marking | copying
+
+pub type TracingLane {
+  tracer: Tracer,
+  memory: Memory,
+  area_start: Size = 0,  // The first cell of the area in use. Only copying changes it.
+  totals: Totals = Totals {},
+}
+
+pub fn TracingLane.new(tracer: Tracer, size: Size) -> TracingLane {
+  TracingLane { tracer, memory: Memory(size) }
+}
+
+pub fn TracingLane.opening(self) -> Frame {
+  @at_rest(Set(), match @tracer {
+    :marking => "Now and then, a pass marks all that the roots lead to, and sweeps away the rest."
+    :copying => "Now and then, a pass moves all that the roots lead to into a fresh area, and abandons the old one."
+  })
+}
+
+// `reachable` has the names that the program can reach once the action is done.
+pub fn TracingLane.play(edit self, action: Action, reachable: Set<Text>) -> List<Frame> {
+  match action {
+    :create(name) => {
+      var frames = List<Frame>()
+      if @memory.is_full() {
+        frames = @collect(reachable, "There's no slot for {name}, so a pass begins.")
+      }
+
+      slot = @memory.create(name)
+      frames.push(@at_rest(reachable, "{name} takes slot {@area_start + slot}."))
+      frames
+    }
+    :change(change) => {
+      @memory.apply(naming.resolve(@memory, change))
+      var shown = @at_rest(reachable, "{naming.describe(change)}.")
+      if shown.usage().garbage > 0 { shown.caption += " The garbage stays until the next pass." }
+      [shown]
+    }
+    :collect => @collect(reachable, "A pass begins.")
+    :say(_) => []
+  }
+}
+
+fn TracingLane.collect(edit self, reachable: Set<Text>, reason: Str) -> List<Frame> {
+  match @tracer {
+    :marking => @marking_pass(reachable, reason)
+    :copying => @copying_pass(reachable, reason)
+  }
+}
+
+fn TracingLane.at_rest(self, reachable: Set<Text>, caption: Str) -> Frame {
+  area_titles: List<Text> = match @tracer {
+    :marking => ["memory"]
+    :copying => @titles_by_area("in use", "spare")
+  }
+
+  var cells = List.filled(@memory.slots.size * area_titles.size, Cell.free)
+  for slot, content in @memory.slots {
+    object = content else continue
+    placed = Object { name: object.name, links: offset(object.links, @area_start) }
+    cells[@area_start + slot] = frame.cell_of(placed, reachable)
+  }
+
+  Frame { cells, roots: offset(@memory.roots, @area_start), caption, totals: @totals, area_titles }
+}
+
+fn TracingLane.titles_by_area(self, in_use: Str, other: Str) -> List<Text> {
+  if @area_start == 0 { [in_use, other] } else { [other, in_use] }
+}
+
+fn offset(slots: [Size], area_start: Size) -> List<Size> { slots.map(slot => area_start + slot) }

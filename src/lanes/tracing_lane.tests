@@ -1,0 +1,56 @@
+import ./sketches { sketch }
+
+fn play(tracer: Tracer, size: Size, source: Str) -> List<Frame> {
+  var lane = TracingLane(tracer, size)
+  sketches.last_frames(source, (action, reachable) => lane.play(action, reachable))
+}
+
+// x is garbage, and a and b are a ring that a root holds by b.
+const ring_and_garbage = "new x a b\nlink a -> b -> a\ndrop x a"
+
+test "a marking pass, frame by frame" {
+  frames = play(:marking, 3, "{ring_and_garbage}\ncollect")
+  expect frames.map(sketch) == [
+    "x a>2 b>1 | [2] | []",
+    "x a>2 b?>1 | [2] | [2]",
+    "x a?>2 b+>1 | [2] | [1]",
+    "x a+>2 b+>1 | [2] | []",
+    "-x a+>2 b+>1 | [2] | []",
+    ". a>2 b>1 | [2] | []",
+  ]
+  expect frames.filter_map(shown => shown.focus) == [2, 1, 0]
+  expect frames[2].caption == "Take b from the queue, and follow its links: mark and queue a."
+  expect frames[5].totals == Totals { freed: 1, moved: 0 }
+}
+
+test "a copying pass, frame by frame" {
+  frames = play(:copying, 3, "{ring_and_garbage}\ncollect")
+  expect frames.map(sketch) == [
+    "x a>2 b>1 . . . | [2] | []",
+    "x a>2 @3 b?>1 . . | [3] | [3]",
+    "x @4 @3 b?>4 a?>2 . | [3] | [3, 4]",
+    "x @4 @3 b+>4 a?>2 . | [3] | [4]",
+    "x @4 @3 b+>4 a?>3 . | [3] | [4]",
+    "x @4 @3 b+>4 a+>3 . | [3] | []",
+    "-x . . b>4 a>3 . | [3] | []",
+  ]
+  expect frames.filter_map(shown => shown.focus) == [3, 3, 4, 4]
+  expect frames[4].caption
+    == "a links to b, which has moved already. The arrow follows its forwarding address to slot 3."
+  expect frames[6].totals == Totals { freed: 1, moved: 2 }
+  expect frames[6].area_titles == ["spare", "in use"]
+}
+
+test "a second copying pass moves everything back" {
+  frames = play(:copying, 3, "{ring_and_garbage}\ncollect\ncollect")
+  expect sketch(frames[1]) == "b?>4 . . @0 a>3 . | [0] | [0]"
+  expect frames.last().map(sketch) == "b>1 a>0 . . . . | [0] | []"
+}
+
+test "a full memory starts a pass" {
+  (tracer, expected) =
+    each((Tracer.marking, "c takes slot 0."), (Tracer.copying, "c takes slot 5."))
+  frames = play(tracer, 3, "{ring_and_garbage}\nnew c")
+  expect frames[0].caption.starts_with("There's no slot for c, so a pass begins.")
+  expect frames.last()?.caption == expected
+}
