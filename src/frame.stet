@@ -10,6 +10,7 @@ pub data Frame {
   queue: List<Size> = [],
   focus: Size? = none,  // The slot that the collector is working on.
   warning: Text? = none,
+  has_stopped: Bool = false,  // It ran out of memory, and plays no more of the script.
 }
 
 pub type Cell = free | just_freed(name: Text) | object(Occupant) | forwarding(name: Text, to: Size)

@@ -31,10 +31,8 @@ pub fn CountingLane.play(edit self, action: Action, reachable: Set<Text>) -> Lis
 fn CountingLane.create(edit self, name: Str, reachable: Set<Text>) -> Frame {
   if @counted.memory.is_full() {
     @has_stopped = true
-    return @at_rest(
-      reachable,
-      "Out of memory! Garbage has left no slot for {name}, so this run stops here.",
-    )
+    caption = "Out of memory! Garbage has left no slot for {name}, so this run stops here."
+    return Frame { ..@at_rest(reachable, caption), has_stopped: true }
   }
 
   slot = @counted.create(name)

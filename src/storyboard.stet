@@ -1,0 +1,73 @@
+// Plays a script under all three methods, and lines their frames up as scenes.
+import ./frame { Frame }
+import ./lanes/counting_lane { CountingLane }
+import ./lanes/tracing_lane { TracingLane }
+import ./program { Program }
+import ./script { Mistake, Script }
+
+pub table Method | title: Str {
+  counting       | "Reference counting"
+  marking        | "Mark and sweep"
+  copying        | "Copying"
+}
+
+pub data Scene {
+  frames: [Frame; 3],        // In the order of Method's cases.
+  line_number: Int? = none,  // The opening and closing scenes are at no line.
+  narration: Text = "",
+}
+
+pub fn Scene.frame(self, method: Method) -> read Frame { @frames[Int(method)] }
+
+// The methods start each action together, and one that finishes early waits for the others.
+pub fn play(script: Script) -> List<Scene> {
+  size = script.memory_size
+  var program = Program(size), counting = CountingLane(size)
+  var marking = TracingLane(:marking, size), copying = TracingLane(:copying, size)
+  var scene = Scene { frames: [counting.opening(), marking.opening(), copying.opening()] }
+  var scenes: List<Scene> = [scene]
+
+  for line in script.lines {
+    scene.line_number = line.number
+    for action in line.actions {
+      program.apply(action) catch e {
+        fail Mistake { line_number: line.number, message: e.message }
+      }
+
+      if action is :say(words) { scene.narration = words }
+
+      reachable = program.reachable()
+      lanes = [
+        counting.play(action, reachable),
+        marking.play(action, reachable),
+        copying.play(action, reachable),
+      ]
+      var step = 0
+      while step == 0 or lanes.any(frames => step < frames.size) {
+        for lane, frames in lanes {
+          if step < frames.size { scene.frames[lane] = frames[step] }
+        }
+
+        scenes.push(scene)
+        step += 1
+      }
+    }
+  }
+
+  scenes.push(closing(scene))
+  scenes
+}
+
+fn closing(take scene: Scene) -> Scene {
+  scene.line_number = none
+  for edit shown in scene.frames {
+    if shown.has_stopped { continue }
+    shown.focus = none
+    shown.caption = match shown.usage().garbage {
+      0 => "The end. No garbage is left."
+      garbage => "The end, with {garbage.with_noun("unreachable object", "unreachable objects")} still in memory."
+    }
+  }
+
+  scene
+}
