@@ -52,6 +52,11 @@ pub fn Frame.occupant(self, slot: Size) -> edit Occupant {
   }
 }
 
+// The name of the object that a reference to this cell means.
+pub fn Frame.name_at(self, cell: Size) -> Str {
+  if @cells[cell] is :forwarding(name, _) { name } else { @occupant(cell).name }
+}
+
 pub fn Frame.enqueue(edit self, slot: Size) {
   @queue.push(slot)
   @occupant(slot).status = :queued

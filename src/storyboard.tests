@@ -77,7 +77,7 @@ fn name_at(shown: Frame, cell: Size) -> Text {
   match shown.cells[cell] {
     :object(occupant) => occupant.name
     :forwarding(_, to) => shown.occupant(to).name
-    :free | :just_freed(_) => "nothing"
+    :free | :just_freed(_) => panic("an arrow points at a free slot")
   }
 }
 

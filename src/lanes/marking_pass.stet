@@ -32,7 +32,14 @@ fn TracingLane.show_marking(
   }
 
   for slot, is_marked in pass.is_marked {
-    if is_marked { shown.occupant(slot).status = :kept }
+    if pass.slots[slot] is none { continue }
+    edit occupant = shown.occupant(slot)
+    if is_marked {
+      occupant.status = :kept
+    } else {
+      // Garbage may link to garbage that was swept before it. That arrow goes with its target.
+      occupant.links.retain(target => pass.slots[target] is not none)
+    }
   }
 
   for slot in pass.queue { shown.enqueue(slot) }

@@ -23,6 +23,11 @@ test "a marking pass, frame by frame" {
   expect frames[5].totals == Totals { freed: 1, moved: 0 }
 }
 
+test "a ring that's half swept has no arrow to a free slot" {
+  frames = play(:marking, 2, "new a b\nlink a -> b -> a\ndrop a b\ncollect")
+  expect sketch(frames[2]) == "-a b | [] | []"
+}
+
 test "a copying pass, frame by frame" {
   frames = play(:copying, 3, "{ring_and_garbage}\ncollect")
   expect frames.map(sketch) == [
