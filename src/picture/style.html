@@ -30,6 +30,11 @@
   .garbage rect, .forwarding rect, .arrow.queued { stroke-dasharray: 5 3 }
   .arrow { fill: none; stroke: currentColor; stroke-width: 2 }
   .arrow.forwarding { stroke-width: 1.5; stroke-dasharray: 2 3 }
+  .bar { fill: currentColor }
+  .figures { font-size: 16px; font-weight: bold }
+  .caption, .warning { font-size: 16px }
+  .warning { fill: #991b1b }
+  .alarm { fill: #fef2f2; stroke: #f3a5a5 }
 </style>
 <defs>
   <marker id="live" markerWidth="5" markerHeight="4" refX="4.2" refY="2" orient="auto"><path d="M0 0L5 2L0 4z" fill="#2563eb"/></marker>
