@@ -1,7 +1,7 @@
 <style>
   text { font-family: Helvetica, Arial, "Liberation Sans", sans-serif; fill: #1f2937 }
-  .name, .address { font-family: Menlo, "DejaVu Sans Mono", Consolas, monospace; text-anchor: middle }
-  .middle { text-anchor: middle }
+  .name, .address, .code { font-family: Menlo, "DejaVu Sans Mono", Consolas, monospace }
+  .name, .address, .middle { text-anchor: middle }
   .page { fill: #f1f0ec }
   .panel { fill: #fff; stroke: #dcdad3 }
   .title { font-size: 28px; font-weight: bold }
@@ -35,6 +35,9 @@
   .caption, .warning { font-size: 16px }
   .warning { fill: #991b1b }
   .alarm { fill: #fef2f2; stroke: #f3a5a5 }
+  .narration { font-size: 21px }
+  .code { font-size: 14px }
+  .current { fill: #fde68a }
 </style>
 <defs>
   <marker id="live" markerWidth="5" markerHeight="4" refX="4.2" refY="2" orient="auto"><path d="M0 0L5 2L0 4z" fill="#2563eb"/></marker>

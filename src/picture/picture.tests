@@ -1,0 +1,25 @@
+fn svg_of(source: Str) -> Text {
+  parsed = script.parse(source)
+  draw(parsed, storyboard.play(parsed), 1.0)
+}
+
+test "the lecturer's words can't become markup" {
+  svg = svg_of("title </title><script>\nsay a < b & \u{1}<script>")
+  expect not svg.contains("<script") and not svg.contains("\u{1}")
+  expect svg.contains("a &lt; b &amp; ")
+}
+
+test "a scene lasts longer the more there is to read that's new" {
+  scenes = storyboard.play(script.parse("say One two three.\nsay One two three."))
+  expect duration_ms(scenes, 1) == 1200 + 3 * 130
+  expect duration_ms(scenes, 2) == 1200
+}
+
+test "a long narration pushes the panels down by whole rows" {
+  tops = ["word", "word ".repeat(40)].map(words => {
+    parsed = script.parse("say {words}")
+    Page(parsed, storyboard.play(parsed)).panels[0].top
+  })
+
+  expect tops[1] == tops[0] + narration_pitch
+}
