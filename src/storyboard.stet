@@ -15,17 +15,17 @@ pub data Scene {
   frames: [Frame; 3],        // In the order of Method's cases.
   line_number: Int? = none,  // The opening and closing scenes are at no line.
   narration: Text = "",
+  is_routine: Bool = false,  // It only builds the objects up: nothing is lost, collected or said.
 }
 
 pub fn Scene.frame(self, method: Method) -> read Frame { @frames[Int(method)] }
 
-// The methods start each action together, and one that finishes early waits for the others.
 pub fn play(script: Script) -> List<Scene> {
   size = script.memory_size
   var program = Program(size), counting = CountingLane(size)
   var marking = TracingLane(:marking, size), copying = TracingLane(:copying, size)
   var scene = Scene { frames: [counting.opening(), marking.opening(), copying.opening()] }
-  var scenes: List<Scene> = [scene]
+  var scenes: List<Scene> = [scene], reachable = Set<Text>()
 
   for line in script.lines {
     scene.line_number = line.number
@@ -36,21 +36,16 @@ pub fn play(script: Script) -> List<Scene> {
 
       if action is :say(words) { scene.narration = words }
 
-      reachable = program.reachable()
+      reachable_before = replace(edit reachable, program.reachable())
       lanes = [
         counting.play(action, reachable),
         marking.play(action, reachable),
         copying.play(action, reachable),
       ]
-      var step = 0
-      while step == 0 or lanes.any(frames => step < frames.size) {
-        for lane, frames in lanes {
-          if step < frames.size { scene.frames[lane] = frames[step] }
-        }
-
-        scenes.push(scene)
-        step += 1
-      }
+      scene.is_routine = action is :create(_) | :change(_)
+        and reachable.has_all(reachable_before)
+        and lanes.all(frames => frames.size <= 1)
+      scenes += side_by_side(edit scene, lanes)
     }
   }
 
@@ -58,7 +53,23 @@ pub fn play(script: Script) -> List<Scene> {
   scenes
 }
 
+// The methods start each action together, and one that finishes early waits for the others.
+// `scene` is left as the last of the scenes.
+fn side_by_side(edit scene: Scene, lanes: [List<Frame>; 3]) -> List<Scene> {
+  var scenes = List<Scene>()
+  while scenes.is_empty() or lanes.any(frames => scenes.size < frames.size) {
+    for lane, frames in lanes {
+      if scenes.size < frames.size { scene.frames[lane] = frames[scenes.size] }
+    }
+
+    scenes.push(scene)
+  }
+
+  scenes
+}
+
 fn closing(take scene: Scene) -> Scene {
+  scene.is_routine = false
   scene.line_number = none
   for edit shown in scene.frames {
     if shown.has_stopped { continue }

@@ -32,8 +32,9 @@ pub fn draw(script: Script, scenes: [Scene], speed: F64) -> Text {
   page.svg(film.elements(speed))
 }
 
-// A scene lasts long enough to read the longest text that's new in it.
+// A routine scene is brisk. Any other lasts long enough to read the longest text that's new in it.
 fn duration_ms(scenes: [Scene], at: Size) -> StillMs {
+  if scenes[at].is_routine { return scene_ms }
   earlier: List<Text> = if at == 0 { [] } else { texts_in(scenes[at - 1]) }
   var words = 0
   for text in texts_in(scenes[at]) {

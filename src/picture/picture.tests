@@ -15,6 +15,11 @@ test "a scene lasts longer the more there is to read that's new" {
   expect duration_ms(scenes, 2) == 1200
 }
 
+test "building up is brisk, but not making garbage or making room" {
+  scenes = storyboard.play(script.parse("memory 2\nnew a b\nlink a -> b\ndrop b a\nnew c"))
+  for at in 0..scenes.size { expect (duration_ms(scenes, at) == 1200) == (1 <= at <= 4) }
+}
+
 test "a long narration pushes the panels down by whole rows" {
   tops = ["word", "word ".repeat(40)].map(words => {
     parsed = script.parse("say {words}")
