@@ -13,8 +13,10 @@ data Options {
   script: cli.FileOrDash?,  // the script, or else standard input
   out: cli.FileOrDash?,     // save the picture here, and don't print it
   speed: Speed = 1.0,       // play this many times as fast
+  step: StepNumber?,        // draw just this step, as a still picture
 }
 
+type StepNumber = Size where it >= 1, "must be 1 or more"
 type Speed = F64 where 0.01 <= it <= 100.0, "must be from 0.01 to 100"
 
 Options is cli.Cli { script as "SCRIPT", out as "-o --out FILE" }
@@ -42,7 +44,13 @@ fn run(options: Options) {
 
   source = io.reader_or_stdin(input).read_all()
   parsed = script.parse(source.utf8() else fail Unusable { message: "the script isn't UTF-8 text" })
-  svg = picture.draw(parsed, storyboard.play(parsed), options.speed)
+  scenes = storyboard.play(parsed)
+  svg = match options.step {
+    none => picture.draw(parsed, scenes, options.speed)
+    some(step) if step <= scenes.size => picture.draw_still(parsed, scenes, step - 1)
+    some(_) => fail Unusable { message: "--step is past the last step, which is {scenes.size}" }
+  }
+
   io.save_or_print(output, add => add(svg))
 }
 

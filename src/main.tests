@@ -45,6 +45,19 @@ test "files and options that can't be used" with scenarios {
   })
 }
 
+test "--step draws one scene, with no animation" with scenarios {
+  with_tool(() => {
+    source = "new a\nlink a -> a\ndrop a"
+    still = run_command("--step 4", input: source).stdout
+    expect still.contains("step 4 of 5") and still.contains("Abandoned ring")
+    expect not still.contains("<animate")
+    expect not run_command("--step 3", input: source).stdout.contains("Abandoned ring")
+    expect run_command("--step 6", input: source)
+      == refusal(2, "--step is past the last step, which is 5")
+    expect run_command("--step 0", input: source).exit_code == 2
+  })
+}
+
 test "whatever fails, the picture is the old one or the new one" with scenarios {
   with_tool(() => check_all_or_nothing("ring.gc -o old.svg"))
 }

@@ -25,11 +25,21 @@ const closing_pause_ms = 3000
 
 pub fn draw(script: Script, scenes: [Scene], speed: F64) -> Text {
   var page = Page(script, scenes), film = Film()
-  for at, scene in scenes {
-    film.add_still(page.sprites(scene, "step {at + 1} of {scenes.size}"), duration_ms(scenes, at))
+  for at in 0..scenes.size {
+    film.add_still(page.sprites(scenes, at), duration_ms(scenes, at))
   }
 
   page.svg(film.elements(speed))
+}
+
+// One scene, laid out as it is in the animation.
+pub fn draw_still(script: Script, scenes: [Scene], at: Size) -> Text {
+  require at < scenes.size
+
+  var page = Page(script, scenes), film = Film()
+  for earlier in scenes[..at] { _ = page.listing.show(earlier.line_number) }
+  film.add_still(page.sprites(scenes, at), scene_ms)
+  page.svg(film.elements(1.0))
 }
 
 // A routine scene is brisk. Any other lasts long enough to read the longest text that's new in it.
@@ -88,7 +98,8 @@ fn Page.new(script: Script, scenes: [Scene]) -> Page {
   }
 }
 
-fn Page.sprites(edit self, scene: Scene, progress: Str) -> List<Sprite> {
+fn Page.sprites(edit self, scenes: [Scene], at: Size) -> List<Sprite> {
+  scene = scenes[at]
   rows = narration_font.wrap(scene.narration, text_width)
   narration = Sprite {
     key: "narration",
@@ -100,7 +111,7 @@ fn Page.sprites(edit self, scene: Scene, progress: Str) -> List<Sprite> {
   counter = Sprite {
     key: "progress",
     layer: :back,
-    look: :drawing("<text class='label' text-anchor='end'>{progress}</text>"),
+    look: :drawing("<text class='label' text-anchor='end'>step {at + 1} of {scenes.size}</text>"),
     pose: [page_width - margin, @footer_top + 27],
   }
 
