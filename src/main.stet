@@ -16,7 +16,7 @@ data Options {
   step: StepNumber?,        // draw just this step, as a still picture
 }
 
-type StepNumber = Size where it >= 1, "must be 1 or more"
+type StepNumber = Int where it >= 1, "must be 1 or more"
 type Speed = F64 where 0.01 <= it <= 100.0, "must be from 0.01 to 100"
 
 Options is cli.Cli { script as "SCRIPT", out as "-o --out FILE" }

@@ -47,6 +47,8 @@ fn CountingLane.change(edit self, change: Change, reachable: Set<Text>) -> List<
   }
 
   var frames = List<Frame>()
+
+  // allow(slow-guard): each frame visits every reference anyway.
   @counted.apply(resolved, (step, cascade) => match step {
     :changed => {
       effect =

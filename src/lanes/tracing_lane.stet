@@ -38,11 +38,13 @@ pub fn TracingLane.play(edit self, action: Action, reachable: Set<Text>) -> List
         frames = @collect(reachable, "There's no slot for {name}, so a pass begins.")
       }
 
+      // allow(slow-guard): the frame visits every slot anyway.
       slot = @memory.create(name)
       frames.push(@at_rest(reachable, "{name} takes slot {@area_start + slot}."))
       frames
     }
     :change(change) => {
+      // allow(slow-guard): the frame visits every reference anyway.
       @memory.apply(naming.resolve(@memory, change))
       var shown = @at_rest(reachable, "{naming.describe(change)}.")
       if shown.usage().garbage > 0 { shown.caption += " The garbage stays until the next pass." }
