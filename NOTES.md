@@ -11,3 +11,17 @@
 4. Used and free slots always add up to the memory's size.
 5. The count on an object is the number of references to it, and counting frees an object just when that reaches zero.
 6. Every abandoned ring that counting keeps is pointed out, and nothing else is called one.
+
+## Other rules that a user would notice
+- Every object takes one slot, the first that's free, however many links it has.
+- A script can't name an object that's unreachable by then, since no real program could.
+- A name has letters, digits and `_`, and can't be used for a second object.
+- An object has at most one root, and at most one link to any one object. Adding one that's there, or removing one that isn't, is refused.
+- `title` and `memory` may each come once, on any line, and apply from the start.
+- `#` starts a comment, except after `say` and `title`.
+- A script with a mistake writes nothing, and `--out` may not be the script itself.
+- During a copying pass, a link points at its object's forwarding address until the collector gets to that link. A forwarding address counts as a used slot.
+- Steps that only build objects up are brisk, and the rest wait for their captions to be read. `--speed` is from 0.01 to 100.
+- A name that's too long for its box shrinks, and is then cut short. A queue that's too long ends with a count of the rest.
+- A viewer that can't animate shows the last step.
+- Scripts have no size limit. Time and memory grow with the slots times the steps.
