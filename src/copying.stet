@@ -60,6 +60,7 @@ pub fn collect(memory: Memory, watch: fn(Step, Pass)) -> Copied {
   pass.redirect_roots(memory, watch)
 
   while pass.scanned.size < pass.moves.origins.size {
+    // Behind the head of the queue, every link has been redirected, and so has every root.
     invariant is_consistent(pass.moves, memory)
       and has_true_copies(pass.moves, pass.scanned, memory)
     invariant follows(pass.moves.forwarding, memory.roots, pass.roots) and pass.links.is_empty()

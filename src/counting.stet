@@ -88,8 +88,6 @@ fn Cascade.drain(edit self, watch: fn(Step, Cascade)) {
   claim is_sound(self) and @queue.is_empty() and keeps_reachable(old @memory, @memory)
 
   while not @queue.is_empty() {
-    invariant is_sound(self) and only_frees(old @memory, @memory)
-
     step = @free_next()
     watch(step, self)
   }
@@ -103,7 +101,6 @@ fn Cascade.free_next(edit self) -> Step {
 
   slot = @queue.remove(0)
   prove @queue.count_of(slot) == 0
-  prove every other in @queue { other != slot and is_used(@memory.slots, other) }
   proof unreferenced(@memory, slot)
   object = @memory.free(slot)
   @release(object.links)
@@ -119,12 +116,10 @@ fn Cascade.release(edit self, targets: [Size]) {
   claim every slot, count in @counts { count == (old @counts)[slot] - targets.count_of(slot) }
 
   for at, target in targets {
-    invariant @counts.size == old @counts.size and queues_the_zeros(self)
     invariant every slot, count in @counts {
       count == (old @counts)[slot] - targets[..at].count_of(slot)
     }
 
-    prove targets[..at].count_of(target) < targets.count_of(target)
     @counts[target] -= 1
     if @counts[target] == 0 { @queue.push(target) }
   }

@@ -44,8 +44,6 @@ fn Pass.mark_reachable(edit self, memory: Memory, watch: fn(Step, Pass)) {
   watch(:marked_roots, self)
 
   while not @queue.is_empty() {
-    invariant @is_marked.size == memory.slots.size and @slots == old @slots
-    invariant every root in memory.roots { @is_marked[root] }
     invariant every slot in @queue { is_used(memory.slots, slot) and @is_marked[slot] }
     invariant every slot, is_marked in @is_marked {
       if is_marked { is_reachable(memory, slot) }

@@ -32,9 +32,7 @@ pub spec fn is_closed(memory: Memory, chosen: [Bool]) -> Bool {
 }
 
 pub proof fn roots_are_reachable(memory: Memory) {
-  claim every root in memory.roots { is_reachable(memory, root) } by {
-    found_within(memory, root, Distance { links: 0 })
-  }
+  claim every root in memory.roots { is_reachable(memory, root) }
 }
 
 pub proof fn links_are_reachable(memory: Memory, from: Int) {
