@@ -101,7 +101,14 @@ fn LanePanel.queue(self, frame: Frame) -> List<Sprite> {
   List.filled_by(labels.size, at => {
     name = lettering.name(labels[at], chip_width / 2, 13, 15, chip_width - 6)
     chip: Html = "<g class='box queued'><rect width='{chip_width}' height='26' rx='5'/>{name}</g>"
-    @sprite("queued {labels[at]}", 3 + at * chip_pitch, @queue_top() + 22, chip)
+    var sprite = @sprite("queued {labels[at]}", 3 + at * chip_pitch, @queue_top() + 22, chip)
+
+    // A newcomer slides in from behind, so that it doesn't cover a chip that's moving up.
+    if at + 1 < room {
+      sprite.entrance = [sprite.pose[0] + chip_pitch, sprite.pose[1]]
+    }
+
+    sprite
   })
 }
 
