@@ -39,7 +39,7 @@ These hold of the collectors, for every memory, whenever they finish:
 - After a marking or a copying pass, exactly the reachable objects remain.
 - Copying gives each survivor a slot of its own, and every root and link then leads to the same object as before.
 - Each reference count equals the number of references to its object, and no object is left with a count of 0.
-- No step changes the number of slots, and the meter's used and free add up to the slots that it's given.
+- No method changes the number of slots, and the meter counts each slot that's drawn as either used or free. That all of them are drawn is only tested.
 
 ## What's only tested
 
