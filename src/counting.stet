@@ -1,5 +1,5 @@
 // Reference counting: free an object as soon as nothing refers to it.
-import ./memory { Change, Memory, Object, is_used, links_of }
+import ./memory { Change, Memory, Object, is_used, links_after, links_of, roots_after }
 import ./reach { is_reachable }
 
 pub type Step = changed | freed(slot: Size, object: Object)
@@ -39,6 +39,7 @@ pub fn Counted.create(edit self, name: Str) -> Size {
   require not @memory.is_full()
   claim result < @counts.size and (old @memory).slots[result] is none
   claim @memory.slots == (old @memory).slots.with_item_at(result, Object { name })
+  claim @memory.roots == (old @memory).roots + [result]
 
   slot = @memory.create(name)
   @counts[slot] += 1
@@ -49,6 +50,15 @@ pub fn Counted.create(edit self, name: Str) -> Size {
 pub fn Counted.apply(edit self, change: Change, watch: fn(Step, Cascade)) {
   require @memory.allows(change)
   claim keeps_reachable((old @memory).after(change), @memory)
+
+  // The change itself is made, and whatever remains is otherwise as it was.
+  claim @memory.roots == roots_after(old @memory, change)
+  claim every slot, content in @memory.slots {
+    if content is some(object) {
+      object.name == (old @memory).slots[slot]?.name
+        and object.links == links_after(old @memory, change, slot)
+    }
+  }
 
   var cascade = Cascade(@memory, @counts, change)
   watch(:changed, cascade)

@@ -57,6 +57,7 @@ pub fn Memory.is_full(self) -> Bool { @slots.all(slot => slot is not none) }
 pub fn Memory.create(edit self, name: Str) -> Size {
   require not @is_full()
   claim result < @slots.size and (old @slots)[result] is none
+  claim every earlier in 0..result { (old @slots)[earlier] is not none }
   claim @slots == (old @slots).with_item_at(result, Object { name })
   claim @roots == old @roots + [result]
 
@@ -82,8 +83,34 @@ pub fn Memory.allows(self, change: Change) -> Bool {
   }
 }
 
+// What each change means. It adds or removes the one reference that it names, and no other.
+pub spec fn roots_after(memory: Memory, change: Change) -> [Size] {
+  match change {
+    :hold(slot) => memory.roots + [slot]
+    :drop(slot) => without_first(memory.roots, slot)
+    :link(_, _) | :unlink(_, _) => memory.roots
+  }
+}
+
+pub spec fn links_after(memory: Memory, change: Change, slot: Int) -> [Size] {
+  links = links_of(memory.slots, slot)
+  match change {
+    :link(from, to) if from == slot => links + [to]
+    :unlink(from, to) if from == slot => without_first(links, to)
+    else => links
+  }
+}
+
+pub spec fn without_first(references: [Size], target: Size) -> [Size] {
+  if references.find(target) is some(at) { references.without(at) } else { references }
+}
+
 pub fn Memory.apply(edit self, change: Change) {
   require @allows(change)
+  claim @roots == roots_after(old self, change)
+  claim every slot in 0..@slots.size {
+    links_of(@slots, slot) == links_after(old self, change, slot)
+  }
 
   // Changing a reference frees nothing and moves nothing.
   claim @slots.size == old @slots.size
@@ -111,6 +138,13 @@ fn remove_one(edit references: List<Size>, target: Size) {
 
 pub fn Memory.after(self, change: Change) -> Memory {
   require @allows(change)
+
+  // Counting's claims are stated with this function, so it has to mean what it says.
+  claim result.roots == roots_after(self, change) and result.slots.size == @slots.size
+  claim every slot in 0..@slots.size {
+    result.slots[slot]?.name == @slots[slot]?.name
+      and links_of(result.slots, slot) == links_after(self, change, slot)
+  }
 
   var changed = self
   changed.apply(change)
