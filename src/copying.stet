@@ -30,6 +30,7 @@ pub spec fn follows(forwarding: [Size?], before: [Size], after: [Size]) -> Bool 
 
 // Runs a full pass, and shows it to `watch` after each step.
 pub fn collect(memory: Memory, watch: fn(Step, Pass)) -> Copied {
+  claim terminates
   claim result.memory.slots.size == memory.slots.size
   claim result.forwarding.size == memory.slots.size
 
@@ -64,6 +65,7 @@ pub fn collect(memory: Memory, watch: fn(Step, Pass)) -> Copied {
     invariant is_consistent(pass.moves, memory)
       and has_true_copies(pass.moves, pass.scanned, memory)
     invariant follows(pass.moves.forwarding, memory.roots, pass.roots) and pass.links.is_empty()
+    decreases memory.slots.size - pass.scanned.size
 
     pass.scan_next(memory, watch)
   }
@@ -73,6 +75,13 @@ pub fn collect(memory: Memory, watch: fn(Step, Pass)) -> Copied {
     memory: Memory.of(fresh_area(pass.scanned, memory.slots.size), pass.roots),
     forwarding: pass.moves.forwarding,
   }
+}
+
+// Only the prover uses this. On `collect`, the claim would cover the drawing in `watch` too.
+pub fn collect_never_panics(memory: Memory) {
+  claim never panics
+
+  _ = collect(memory, (_, _) => {})
 }
 
 fn Pass.redirect_roots(edit self, memory: Memory, watch: fn(Step, Pass)) {
@@ -96,6 +105,7 @@ fn Pass.scan_next(edit self, memory: Memory, watch: fn(Step, Pass)) {
   proved require @scanned.size < @moves.origins.size and @links.is_empty()
   claim is_consistent(@moves, memory) and has_true_copies(@moves, @scanned, memory)
   claim extends(@moves, old @moves) and @roots == old @roots and @links.is_empty()
+  claim @scanned.size == old @scanned.size + 1
 
   origin = @moves.origins[@scanned.size]
   object = memory.object(origin)

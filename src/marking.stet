@@ -9,6 +9,7 @@ pub data Pass { slots: List<Object?>, is_marked: List<Bool>, queue: List<Size> }
 
 // Runs a full pass, and shows it to `watch` after each step.
 pub fn collect(memory: Memory, watch: fn(Step, Pass)) -> Memory {
+  claim terminates
   claim result.slots.size == memory.slots.size and result.roots == memory.roots
 
   // Exactly the reachable objects remain, and they're untouched.
@@ -32,6 +33,13 @@ pub fn collect(memory: Memory, watch: fn(Step, Pass)) -> Memory {
   Memory.of(pass.slots, memory.roots)
 }
 
+// Only the prover uses this. On `collect`, the claim would cover the drawing in `watch` too.
+pub fn collect_never_panics(memory: Memory) {
+  claim never panics
+
+  _ = collect(memory, (_, _) => {})
+}
+
 fn Pass.mark_reachable(edit self, memory: Memory, watch: fn(Step, Pass)) {
   proved require @is_marked.size == memory.slots.size and @queue.is_empty()
   proved require every is_marked in @is_marked { not is_marked }
@@ -44,6 +52,7 @@ fn Pass.mark_reachable(edit self, memory: Memory, watch: fn(Step, Pass)) {
   watch(:marked_roots, self)
 
   while not @queue.is_empty() {
+    decreases work_left(self)
     invariant every slot in @queue { is_used(memory.slots, slot) and @is_marked[slot] }
     invariant every slot, is_marked in @is_marked {
       if is_marked { is_reachable(memory, slot) }
@@ -73,6 +82,7 @@ fn Pass.mark(edit self, targets: [Size]) {
     is_marked == ((old @is_marked)[slot] or targets.has(slot))
   }
 
+  claim work_left(self) == work_left(old self)
   claim every slot in @queue { (old @queue).has(slot) or targets.has(slot) }
   claim every slot in old @queue { @queue.has(slot) }
   claim every slot, is_marked in @is_marked {
@@ -85,6 +95,11 @@ fn Pass.mark(edit self, targets: [Size]) {
       @queue.push(target)
     }
   }
+}
+
+// A slot joins the queue only as it's marked, so each is taken from it at most once.
+spec fn work_left(pass: Pass) -> Int {
+  pass.queue.size + pass.is_marked.count(is_marked => not is_marked)
 }
 
 fn Pass.sweep(edit self, watch: fn(Step, Pass)) {
