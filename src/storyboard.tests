@@ -1,6 +1,6 @@
 // The proofs are about the collectors. These tests check the same rules in what the audience is
 // shown, against a model that shares no code with the program.
-import random
+import ./model { Model, SmallMemory, Style }
 
 test "a method that finishes early waits for the others" {
   scenes = play(script.parse("new a\nsay Now a pass.\ncollect"))
@@ -27,50 +27,6 @@ test "the others go on when counting runs out of memory" {
 
 test "a refusal names its line" {
   expect play(script.parse("new a\n\ndrop b")) fails Mistake { line_number: 3, .. }
-}
-
-data Model { roots: Set<Text> = Set(), links: Set<(Text, Text)> = Set() }
-
-fn Model.closure(self, starts: Set<Text>) -> Set<Text> {
-  var found = starts
-  loop {
-    more = @links.keys().filter(((from, to)) => found.has(from) and not found.has(to))
-    if more.is_empty() { return found }
-    for (_, to) in more { found.add(to) }
-  }
-}
-
-// The model without its garbage.
-fn Model.live_part(self) -> Model {
-  live = @closure(@roots)
-  Model { roots: @roots, links: Set.of(@links.keys().filter(((from, _)) => live.has(from))) }
-}
-
-fn Model.is_in_ring(self, name: Str) -> Bool {
-  targets = @links.keys().filter(((from, _)) => from == name).map(((_, to)) => "{to}")
-  @closure(Set.of(targets)).has(name)
-}
-
-// Makes a change that a real program could make, and returns it as a line of script.
-fn Model.random_line(edit self, edit rng: random.Rng, size: Int, new_name: Str) -> Text {
-  live = @closure(@roots).keys()
-  choice = rng.below(12)
-  if live.is_empty() or (choice < 3 and live.size < size) {
-    @roots.add(new_name)
-    return "new {new_name}"
-  }
-
-  (a, b) = (live[rng.below(live.size)], live[rng.below(live.size)])
-  if choice == 3 { return "collect" }
-  if choice < 8 {
-    if @links.add((a, b)) { return "link {a} -> {b}" }
-    _ = @links.swap_remove((a, b))
-    return "unlink {a} -> {b}"
-  }
-
-  if @roots.add(a) { return "hold {a}" }
-  _ = @roots.swap_remove(a)
-  "drop {a}"
 }
 
 fn name_at(shown: Frame, cell: Size) -> Text {
@@ -102,38 +58,39 @@ fn check_counts(shown: Frame) {
   }
 }
 
-fn check_leaks(shown: Frame, model: Model) {
-  live = model.closure(model.roots)
-  linked = model.links.keys().map(((from, _)) => "{from}")
-  in_rings = Set.of(linked.filter(name => not live.has(name) and model.is_in_ring(name)))
-  leaked = model.closure(in_rings).difference(live)
-  expect names_in(shown) == live.union(leaked)
+// The objects that some words name. A random script calls them o1, o2 and so on.
+fn objects_named(words: Str) -> List<Text> {
+  bare = words.words().map(word => "{word.trim_chars(ascii_set(",."))}")
+  bare.filter(word => word.starts_with("o")).sorted()
+}
+
+fn check_leaks(shown: Frame, expected: Model) {
+  leaked = expected.leaked()
+  expect names_in(shown).has_all(leaked)
   expect shown.occupants()
     .all(occupant => (occupant.status is :leaked) == leaked.has(occupant.name))
 
-  warning = shown.warning else ""
-  words = warning.cut('.').0.words().map(word => "{word.trim_chars(ascii_set(",;"))}")
-  expect Set.of(words.filter(word => word.starts_with("o"))) == in_rings
+  rings = expected.abandoned_rings()
+  expect (shown.warning is none) == rings.is_empty()
+  warning = shown.warning else return
+  listed = warning.cut('.').0.split(';').list()
+  expect listed.map(objects_named).sorted() == rings
+  expect listed.all(
+    ring => ring.ends_with("which links to itself") == (objects_named(ring).size == 1)
+  )
+  expect objects_named(warning.cut_text("That also traps").1 else "") == expected.trapped()
 }
 
-type SmallMemory = Int where 1 <= it <= 8
-
 test "every scene of a random script keeps the rules" (seed: u32, size: SmallMemory) {
-  var rng = random.new(seed), model = Model {}, source = ""
-  var models: List<Model> = [model]  // The model after each number of lines.
-  for number in 1..=40 {
-    source += model.random_line(edit rng, size, "o{number}") + "\n"
-    models.push(model)
-  }
-
-  lines = source.lines()
-  scenes = play(script.parse("{source}memory {size}"))
+  sample = model.random_script(seed, size, each(Style.all))
+  (lines, models) = (sample.lines, sample.models)
+  scenes = play(script.parse(sample.source()))
   for at, scene in scenes {
     number = scene.line_number else continue
     is_line_done = scenes[at + 1].line_number != number
     is_making_room = lines[number - 1].starts_with("new") and not is_line_done
     expected = models[if is_making_room { number - 1 } else { number }]
-    live = expected.closure(expected.roots)
+    live = expected.live()
 
     for method in Method.all {
       shown = scene.frame(method)
@@ -151,10 +108,18 @@ test "every scene of a random script keeps the rules" (seed: u32, size: SmallMem
       expect shown.occupants().all(occupant => occupant.is_reachable == live.has(occupant.name))
       if method is :counting {
         check_counts(shown)
-        if is_line_done { check_leaks(shown, expected) }
+        check_leaks(shown, expected)
+        if is_line_done { expect names_in(shown) == live.union(expected.leaked()) }
       } else if is_line_done and lines[number - 1] == "collect" {
         expect names_in(shown) == live and shown.usage().used == live.size
       }
     }
   }
+}
+
+test "the random scripts reach the rarer kinds of leak" {
+  ends = List.filled_by(40, seed => model.random_script(u32(seed), 8, :tangled).models[40])
+  expect ends.any(end => end.abandoned_rings().count(ring => ring.size > 1) > 1)
+  expect ends.any(end => end.abandoned_rings().any(ring => ring.size > 2))
+  expect ends.any(end => end.abandoned_rings().size > 1 and end.trapped().size > 1)
 }
