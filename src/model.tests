@@ -26,6 +26,10 @@ pub fn Model.live_part(self) -> Model {
   Model { roots: @roots, links: Set.of(@links.keys().filter(((from, _)) => live.has(from))) }
 }
 
+pub fn Model.links_among(self, names: Set<Text>) -> Set<(Text, Text)> {
+  Set.of(@links.keys().filter(((from, to)) => names.has(from) and names.has(to)))
+}
+
 // The names in each ring are sorted, and so are the rings.
 pub fn Model.abandoned_rings(self) -> List<List<Text>> {
   live = @live()

@@ -1,6 +1,7 @@
 // The proofs are about the collectors. These tests check the same rules in what the audience is
 // shown, against a model that shares no code with the program.
 import ./model { Model, SmallMemory, Style }
+import ./replay { Kind, Replay, State }
 
 test "a method that finishes early waits for the others" {
   scenes = play(script.parse("new a\nsay Now a pass.\ncollect"))
@@ -85,33 +86,83 @@ test "every scene of a random script keeps the rules" (seed: u32, size: SmallMem
   sample = model.random_script(seed, size, each(Style.all))
   (lines, models) = (sample.lines, sample.models)
   scenes = play(script.parse(sample.source()))
+  stopped_at = scenes.first_where(scene => scene.frame(:counting).has_stopped)?.line_number
   for at, scene in scenes {
     number = scene.line_number else continue
     is_line_done = scenes[at + 1].line_number != number
-    is_making_room = lines[number - 1].starts_with("new") and not is_line_done
-    expected = models[if is_making_room { number - 1 } else { number }]
-    live = expected.live()
+    has_made_room = lines[number - 1].starts_with("new") and scenes[at - 1].line_number == number
 
     for method in Method.all {
       shown = scene.frame(method)
       expect shown.usage().used + shown.usage().free
         == if method is :copying { 2 * size } else { size }
-      if shown.has_stopped {
-        expect method is :counting and shown.usage().free == 0
-        continue
-      }
+      if shown.has_stopped { expect method is :counting and shown.usage().free == 0 }
 
-      // One pass may finish before the other, and then its new object is there already.
-      if is_making_room and names_in(shown).has("o{number}") { continue }
+      // Until there's room for a new object, things are as they were before its line.
+      played = if shown.has_stopped { stopped_at else number } else { number }
+      lacks_room = lines[played - 1].starts_with("new") and not names_in(shown).has("o{played}")
+      expected = models[if lacks_room { played - 1 } else { played }]
+      live = expected.live()
 
       expect read_back(shown).live_part() == expected.live_part()
+      expect read_back(shown).links == expected.links_among(names_in(shown))
       expect shown.occupants().all(occupant => occupant.is_reachable == live.has(occupant.name))
       if method is :counting {
         check_counts(shown)
         check_leaks(shown, expected)
         if is_line_done { expect names_in(shown) == live.union(expected.leaked()) }
-      } else if is_line_done and lines[number - 1] == "collect" {
+      } else if is_line_done and (lines[number - 1] == "collect" or has_made_room) {
         expect names_in(shown) == live and shown.usage().used == live.size
+      }
+    }
+  }
+}
+
+fn state_of(shown: Frame) -> State {
+  State {
+    cells: shown.cells.map(cell => match cell {
+      :free => "."
+      :just_freed(name) => "-{name}"
+      :forwarding(_, to) => "@{to}"
+      :object(occupant) => "{occupant.name}"
+    }),
+    queue: shown.queue.map(cell => "{shown.occupant(cell).name}"),
+    finished: names_with(shown, :kept),
+    focus: shown.focus,
+    freed: shown.totals.freed,
+    moved: shown.totals.moved,
+  }
+}
+
+fn names_with(shown: Frame, status: frame.Status) -> Set<Text> {
+  chosen = shown.occupants().filter(occupant => occupant.status == status)
+  Set.of(chosen.map(occupant => "{occupant.name}"))
+}
+
+test "slots, work queues and totals follow a plain version of each method" (
+  seed: u32,
+  size: SmallMemory,
+) {
+  sample = model.random_script(seed, size, each(Style.all))
+  scenes = play(script.parse(sample.source()))
+  for (method, kind) in [
+    (Method.counting, Kind.counting),
+    (:marking, :marking),
+    (:copying, :copying),
+  ] {
+    var plain = Replay(kind, size), latest = replay.Moment { state: State { cells: [] }, words: "" }
+    for at, line in sample.lines {
+      moments = plain.play(line, sample.models[at], sample.models[at + 1])
+      steps = scenes.filter(scene => scene.line_number == at + 1)
+      expect steps.size >= max(moments.size, 1)
+
+      for step, scene in steps {
+        // A method with no steps left goes on showing its last.
+        if step < moments.size { latest = moments[step] }
+        shown = scene.frame(method)
+        expect state_of(shown) == latest.state
+        expect names_with(shown, :queued) == Set.of(latest.state.queue)
+        expect shown.caption.contains(latest.words)
       }
     }
   }
@@ -122,4 +173,11 @@ test "the random scripts reach the rarer kinds of leak" {
   expect ends.any(end => end.abandoned_rings().count(ring => ring.size > 1) > 1)
   expect ends.any(end => end.abandoned_rings().any(ring => ring.size > 2))
   expect ends.any(end => end.abandoned_rings().size > 1 and end.trapped().size > 1)
+}
+
+test "the random scripts fill the memory, so that a pass begins and counting stops" {
+  sample = model.random_script(0, 4, each(Style.all))
+  frames = play(script.parse(sample.source())).flat_map(scene => copy scene.frames[..])
+  expect frames.any(shown => shown.caption.starts_with("There's no slot"))
+  expect frames.any(shown => shown.has_stopped)
 }
