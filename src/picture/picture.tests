@@ -1,3 +1,6 @@
+import ../model { SmallMemory, Style }
+import ./viewer { Shape, Viewer }
+
 fn svg_of(source: Str) -> Text {
   parsed = script.parse(source)
   draw(parsed, storyboard.play(parsed), 1.0)
@@ -27,4 +30,24 @@ test "a long narration pushes the panels down by whole rows" {
   })
 
   expect tops[1] == tops[0] + narration_pitch
+}
+
+// Shapes that overlap may be drawn in another order in a still.
+fn unordered(shapes: [Shape]) -> Set<Shape> { Set.of(shapes) }
+
+test "each step of the animation comes to rest as the still of that step" (
+  seed: u32,
+  size: SmallMemory,
+  style: Style,
+) {
+  parsed = script.parse(model.random_script(seed, size, style).source())
+  scenes = storyboard.play(parsed)
+  animation = Viewer(draw(parsed, scenes, 1.0))
+  steps = animation.steps()
+  expect steps.size == scenes.size
+  expect animation.without_animation() == steps[steps.size - 1]
+
+  at = Int(seed) % scenes.size
+  expect unordered(Viewer(draw_still(parsed, scenes, at)).without_animation())
+    == unordered(steps[at])
 }
