@@ -1,4 +1,6 @@
+import ../frame { Frame, Occupant }
 import ../model { SmallMemory, Style }
+import ./audience { Audience, Panel }
 import ./viewer { Shape, Viewer }
 
 fn svg_of(source: Str) -> Text {
@@ -50,4 +52,117 @@ test "each step of the animation comes to rest as the still of that step" (
   at = Int(seed) % scenes.size
   expect unordered(Viewer(draw_still(parsed, scenes, at)).without_animation())
     == unordered(steps[at])
+}
+
+fn legend_meaning(occupant: Occupant) -> Str {
+  match occupant.status {
+    :queued => "in the work queue"
+    :kept => "survives this pass"
+    :leaked => "kept by mistake"
+    :idle => if occupant.is_reachable { "reachable" } else { "unreachable" }
+  }
+}
+
+fn expected_slots(shown: Frame) -> List<Text> {
+  shown.cells.map(cell => match cell {
+    :free => ""
+    :just_freed(name) => "{name} ✕"
+    :forwarding(_, to) => "→ slot {to} (forwarding address)"
+    :object(occupant) => {
+      count = occupant.count.map(number => " {number}") else ""
+      "{occupant.name}{count}{if occupant.status is :kept { " ✓" } else { "" }} ({legend_meaning(occupant)})"
+    }
+  })
+}
+
+fn expected_arrows(shown: Frame, area_size: Size) -> List<Text> {
+  var arrows = shown.roots.map(to => "root → {to}")
+  for from, cell in shown.cells {
+    if cell is :forwarding(_, to) { arrows.push("{from} → {to} (forwarding address)") }
+    :object(owner) = cell else continue
+    for to in owner.links {
+      // A link that crosses between the areas is one that the collector hasn't got to yet.
+      meaning = if not owner.is_reachable {
+        if owner.status is :leaked { "kept by mistake" } else { "unreachable" }
+      } else if (from < area_size) != (to < area_size) {
+        "in the work queue"
+      } else {
+        "reachable"
+      }
+
+      arrows.push("{from} → {to} ({meaning})")
+    }
+  }
+
+  arrows.sorted()
+}
+
+fn expected_panel(shown: Frame, area_size: Size, queue_room: Size) -> Panel {
+  var queue = shown.queue.map(cell => "{shown.occupant(cell).name}")
+  if queue.size > queue_room {
+    queue = queue[..queue_room - 1] + ["+{queue.size - queue_room + 1}"]
+  }
+
+  size = shown.cells.size
+  used = shown.occupants().size + shown.cells.count(cell => cell is :forwarding(_, _))
+  garbage = shown.occupants().count(occupant => not occupant.is_reachable)
+  var bars = List<Text>()
+  if used > garbage { bars.push("0..{used - garbage} (reachable)") }
+  if garbage > 0 {
+    meaning = if shown.warning is none { "unreachable" } else { "kept by mistake" }
+    bars.push("{used - garbage}..{used} ({meaning})")
+  }
+
+  Panel {
+    slots: expected_slots(shown),
+    arrows: expected_arrows(shown, area_size),
+    area_titles: shown.area_titles,
+    focus: if shown.focus is some(cell) { [cell] } else { [] },
+    queue,
+    bars,
+    figures: [
+      "{used} used + {size - used} free = {size.with_noun("slot", "slots")}",
+      "freed {shown.totals.freed} · moved {shown.totals.moved} · garbage kept {garbage}",
+    ],
+    caption: shown.caption,
+    warning: shown.warning else "",
+  }
+}
+
+// storyboard.tests checks the rules in the frames. This carries them over to the picture.
+fn check_panels(source: Str) {
+  parsed = script.parse(source)
+  scenes = storyboard.play(parsed)
+  animation = Viewer(draw(parsed, scenes, 1.0))
+  (audience, steps) = (Audience(animation), animation.steps())
+  expect steps.size == scenes.size
+
+  for at, scene in scenes {
+    for (heading, method, queue_room) in [
+      ("Reference counting", Method.counting, 5),
+      ("Mark and sweep", :marking, 5),
+      ("Copying", :copying, 8),
+    ] {
+      expect audience.panel(steps[at], heading)
+        == expected_panel(scene.frame(method), parsed.memory_size, queue_room)
+    }
+  }
+}
+
+test "at each step of a random script, each panel shows all of its method's frame and no more" (
+  seed: u32,
+  size: SmallMemory,
+  style: Style,
+) {
+  check_panels(model.random_script(seed, size, style).source())
+}
+
+const examples = embed "../../examples/"
+
+test "so do the panels of the examples" {
+  check_panels(examples[each(0..examples.size)].1.utf8_lossy())
+}
+
+test "so do panels whose queues are too long to show" {
+  check_panels("new a b c d e f g h i j\ncollect")
 }
