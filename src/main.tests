@@ -1,6 +1,8 @@
 // These tests run the real main on a simulated machine.
 import tasks
 import server/scenarios { CommandResult, check_all_or_nothing, read_file, run_command, write_file }
+import ./picture/audience { Audience }
+import ./picture/viewer { Viewer }
 
 const ring = "title A ring\nmemory 3\nnew a b # two\nlink a -> b -> a\nsay Look.\ndrop a\nhold a\nunlink a -> b\ndrop a b\ncollect\n"
 
@@ -55,6 +57,39 @@ test "--step draws one scene, with no animation" with scenarios {
     expect run_command("--step 6", input: source)
       == refusal(2, "--step is past the last step, which is 5")
     expect run_command("--step 0", input: source).exit_code == 2
+  })
+}
+
+// This is written out by hand, in case the models share a mistake with the program.
+test "what the audience sees in the middle of a pass, and at the end" with scenarios {
+  with_tool(() => {
+    source = "new a b c d\nlink a -> b -> a\nlink c -> d\ndrop a b d\ncollect"
+    animation = Viewer(run_command("", input: source).stdout)
+    (audience, steps) = (Audience(animation), animation.steps())
+    (middle, end) = (steps[12], steps[steps.size - 1])
+
+    counting = audience.panel(end, "Reference counting")
+    expect counting.slots
+      == ["a 1 (kept by mistake)", "b 1 (kept by mistake)", "c 1 (reachable)", "d 1 (reachable)"]
+    expect counting.arrows
+      == ["0 → 1 (kept by mistake)", "1 → 0 (kept by mistake)", "2 → 3 (reachable)", "root → 2"]
+    expect counting.warning.starts_with("Abandoned ring: a and b. ")
+
+    marking = audience.panel(middle, "Mark and sweep")
+    expect marking.slots
+      == ["a (unreachable)", "b (unreachable)", "c (in the work queue)", "d (reachable)"]
+    expect marking.queue == ["c"]
+    expect audience.panel(end, "Mark and sweep").slots == ["", "", "c (reachable)", "d (reachable)"]
+
+    copying = audience.panel(middle, "Copying")
+    expect copying.slots[2] == "→ slot 4 (forwarding address)"
+    expect copying.arrows[2..]
+      == ["2 → 4 (forwarding address)", "4 → 3 (in the work queue)", "root → 4"]
+
+    copied = audience.panel(end, "Copying")
+    expect copied.slots[4..] == ["c (reachable)", "d (reachable)", "", ""]
+    expect copied.arrows == ["4 → 5 (reachable)", "root → 4"]
+    expect copied.figures == ["2 used + 6 free = 8 slots", "freed 2 · moved 2 · garbage kept 0"]
   })
 }
 

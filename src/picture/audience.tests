@@ -65,6 +65,14 @@ fn only<T: Copy>(items: [T]) -> T {
   item
 }
 
+pub fn narration(page: [Shape]) -> Text { texts(page, "narration").join(" ") }
+
+// The number of the script's line that's highlighted.
+pub fn current_line(page: [Shape]) -> Int? {
+  highlight = try page.first_where(shape => shape.is_a("rect", "current"))
+  only(texts(inside(page, highlight), "address")).to_int()
+}
+
 pub fn Audience.panel(self, page: [Shape], heading: Str) -> Panel {
   title = only(page.filter(shape => shape.is_a("text", "heading") and shape.text == heading))
   outline =

@@ -166,3 +166,25 @@ test "so do the panels of the examples" {
 test "so do panels whose queues are too long to show" {
   check_panels("new a b c d e f g h i j\ncollect")
 }
+
+test "each step shows the lecturer's words, and highlights the line that's being played" {
+  parsed = script.parse(examples[each(0..examples.size)].1.utf8_lossy())
+  scenes = storyboard.play(parsed)
+  for at, page in Viewer(draw(parsed, scenes, 1.0)).steps() {
+    expect audience.narration(page) == scenes[at].narration
+    line = parsed.lines.first_where(each_line => each_line.number == scenes[at].line_number)
+    is_listed = line is some(current) and current.actions is not [:say(_)]
+    expect audience.current_line(page) == if is_listed { scenes[at].line_number } else { none }
+  }
+}
+
+test "every kind of arrow has a head of its own color, at its end" {
+  svg = svg_of(examples[each(0..examples.size)].1.utf8_lossy())
+  animation = Viewer(svg)
+  (colors, heads) = (animation.styles("color"), animation.styles("marker-end"))
+  arrows = animation.steps().flat_map(page => page.filter(shape => shape.is_a("path", "arrow")))
+  for kind in Set.of(arrows.map(arrow => "{arrow.classes[1]}")) {
+    expect heads.get(kind) == "url(#{kind})"
+    expect svg.lines().any(line => line.contains("id=\"{kind}\"") and line.contains(colors[kind]))
+  }
+}
