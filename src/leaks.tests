@@ -2,7 +2,7 @@ import ./samples { SmallSlot, reachable_names, six_objects }
 
 test "tells rings from what's stuck behind them, and from what only leads to them" {
   memory = six_objects([5], [(0, 2), (2, 1), (1, 2), (1, 3), (3, 5), (4, 4), (5, 5)])
-  expect find(memory, reachable_names(memory)) == Leaks { rings: [[1, 2], [4]], stuck: [3] }
+  expect find(memory) == Leaks { rings: [[1, 2], [4]], stuck: [3] }
 }
 
 test "an object is in a ring just if it's garbage and its links lead back to it" (
@@ -11,7 +11,7 @@ test "an object is in a ring just if it's garbage and its links lead back to it"
 ) {
   memory = six_objects(roots, links)
   reachable = reachable_names(memory)
-  rings = find(memory, reachable).rings
+  rings = find(memory).rings
   for slot in 0..6 {
     object = memory.object(slot)
     leads_back = reachable_names(Memory.of(memory.slots, object.links)).has(object.name)

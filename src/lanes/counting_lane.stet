@@ -78,7 +78,7 @@ fn CountingLane.at_rest(self, reachable: Set<Text>, caption: Str) -> Frame {
 
 fn show(cascade: Cascade, reachable: Set<Text>, totals: Totals, caption: Str) -> Frame {
   memory = cascade.memory
-  leaked = leaks.find(memory, reachable)
+  leaked = leaks.find(memory)
   var shown = Frame {
     cells: frame.cells_of(memory.slots, reachable),
     roots: memory.roots,
