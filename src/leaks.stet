@@ -64,13 +64,7 @@ fn members_of(groups: [List<Size>]) -> Set<Size> {
   claim every slot: Size { result.has(slot) == groups.any(ring => ring.has(slot)) }
 
   var members = Set<Size>()
-  for at, ring in groups {
-    invariant every slot: Size {
-      members.has(slot) == groups[..at].any(earlier => earlier.has(slot))
-    }
-
-    members.extend(ring)
-  }
+  for ring in groups { members.extend(ring) }
 
   members
 }

@@ -113,8 +113,6 @@ pub fn reversed(links: [List<Size>]) -> List<List<Size>> {
         }
       }
 
-      invariant stays_in_range(backlinks)
-
       backlinks[to].push(from)
     }
   }

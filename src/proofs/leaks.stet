@@ -33,8 +33,6 @@ proof fn garbage_has_whole_rings(memory: Memory, garbage: Set<Size>) {
   claim splits_no_ring(link_table(memory), garbage)
   claim every slot in 0..memory.slots.size {
     if is_in_abandoned_ring(memory, slot) { garbage.has(slot) }
-  } by {
-    paths_from(memory, slot)
   }
 
   prove every slot in garbage {

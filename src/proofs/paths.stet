@@ -4,8 +4,6 @@ part of paths
 pub proof fn links_lead_on(links: [List<Size>], via: Int) {
   claim every to in 0..links.size {
     if has_link(links, via, to) { leads_to(links, via, to) }
-  } by {
-    if has_link(links, via, to) { found_within(links, via, to, Distance { links: 1 }) }
   }
 
   claim every from in 0..links.size {
@@ -88,8 +86,6 @@ pub proof fn all_paths_join(links: [List<Size>]) {
     every to in 0..links.size {
       if has_link(links, from, to) { leads_to(links, from, to) }
     }
-  } by {
-    links_lead_on(links, from)
   }
 
   claim every from in 0..links.size {
