@@ -49,6 +49,7 @@ pub fn Counted.create(edit self, name: Str) -> Size {
 // Makes the change and frees what that leaves without a reference. `watch` sees each step.
 pub fn Counted.apply(edit self, change: Change, watch: fn(Step, Cascade)) {
   require @memory.allows(change)
+  claim terminates
   claim keeps_reachable((old @memory).after(change), @memory)
 
   // The change itself is made, and whatever remains is otherwise as it was.
@@ -64,6 +65,14 @@ pub fn Counted.apply(edit self, change: Change, watch: fn(Step, Cascade)) {
   watch(:changed, cascade)
   cascade.drain(watch)
   self = Counted { memory: cascade.memory, counts: cascade.counts }
+}
+
+// Only the prover uses this. On `apply`, the claim would cover the drawing in `watch` too.
+pub fn Counted.apply_never_panics(edit self, change: Change) {
+  require @memory.allows(change) and @counts.all(count => count < Int.max_value())
+  claim never panics
+
+  @apply(change, (_, _) => {})
 }
 
 // Nothing has changed, except that some unreachable objects are gone.
@@ -98,6 +107,8 @@ fn Cascade.drain(edit self, watch: fn(Step, Cascade)) {
   claim is_sound(self) and @queue.is_empty() and keeps_reachable(old @memory, @memory)
 
   while not @queue.is_empty() {
+    decreases objects_in(@memory)
+
     step = @free_next()
     watch(step, self)
   }
@@ -108,6 +119,7 @@ fn Cascade.drain(edit self, watch: fn(Step, Cascade)) {
 fn Cascade.free_next(edit self) -> Step {
   proved require is_sound(self) and not @queue.is_empty()
   claim is_sound(self) and only_frees(old @memory, @memory)
+  claim objects_in(@memory) == objects_in(old @memory) - 1
 
   slot = @queue.remove(0)
   prove @queue.count_of(slot) == 0
@@ -146,6 +158,8 @@ spec fn queues_the_zeros(cascade: Cascade) -> Bool {
       cascade.queue.count_of(slot) == Int(count == 0 and is_used(cascade.memory.slots, slot))
     }
 }
+
+spec fn objects_in(memory: Memory) -> Int { memory.slots.count(slot => slot is not none) }
 
 spec fn only_frees(before: Memory, after: Memory) -> Bool {
   after.slots.size == before.slots.size
