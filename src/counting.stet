@@ -1,5 +1,9 @@
 // Reference counting: free an object as soon as nothing refers to it.
+part proofs/counting
+
+import ./leaks { is_in_abandoned_ring, is_leaked, link_table }
 import ./memory { Change, Memory, Object, is_used, links_after, links_of, roots_after }
+import ./paths { has_link, leads_to }
 import ./reach { is_reachable }
 
 pub type Step = changed | freed(slot: Size, object: Object)
@@ -52,6 +56,9 @@ pub fn Counted.apply(edit self, change: Change, watch: fn(Step, Cascade)) {
   claim terminates
   claim keeps_reachable((old @memory).after(change), @memory)
 
+  // The garbage that stays is exactly the abandoned rings and what they lead to.
+  claim keeps_just_leaks((old @memory).after(change), @memory)
+
   // The change itself is made, and whatever remains is otherwise as it was.
   claim @memory.roots == roots_after(old @memory, change)
   claim every slot, content in @memory.slots {
@@ -84,6 +91,12 @@ pub spec fn keeps_reachable(before: Memory, after: Memory) -> Bool {
     }
 }
 
+pub spec fn keeps_just_leaks(before: Memory, after: Memory) -> Bool {
+  every slot in 0..before.slots.size {
+    is_reachable(before, slot) or is_used(after.slots, slot) == is_leaked(before, slot)
+  }
+}
+
 fn Cascade.new(memory: Memory, counts: [Int], change: Change) -> Cascade {
   require memory.allows(change)
   proved require counts_are_right(memory, counts)
@@ -105,21 +118,31 @@ fn Cascade.new(memory: Memory, counts: [Int], change: Change) -> Cascade {
 fn Cascade.drain(edit self, watch: fn(Step, Cascade)) {
   proved require is_sound(self)
   claim is_sound(self) and @queue.is_empty() and keeps_reachable(old @memory, @memory)
+  claim keeps_just_leaks(old @memory, @memory)
 
+  proof leaks_hold_each_other(@memory)
   while not @queue.is_empty() {
     decreases objects_in(@memory)
+    invariant only_frees(old @memory, @memory)
+    invariant every slot in 0..@memory.slots.size {
+      if is_leaked(old @memory, slot) { is_used(@memory.slots, slot) }
+    }
 
     step = @free_next()
     watch(step, self)
   }
 
   proof reachable_remain(old @memory, @memory)
+  proof only_leaks_remain(old @memory, self)
 }
 
 fn Cascade.free_next(edit self) -> Step {
   proved require is_sound(self) and not @queue.is_empty()
   claim is_sound(self) and only_frees(old @memory, @memory)
   claim objects_in(@memory) == objects_in(old @memory) - 1
+  claim every from in 0..@memory.slots.size {
+    every target in links_of((old @memory).slots, from) { is_used(@memory.slots, target) }
+  }
 
   slot = @queue.remove(0)
   prove @queue.count_of(slot) == 0

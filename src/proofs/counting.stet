@@ -1,0 +1,95 @@
+// Why counting keeps just what's reachable or leaked. None of this runs.
+part of counting
+
+// Whatever is leaked has a link from something else that is, so none of them can be freed first.
+proof fn leaks_hold_each_other(memory: Memory) {
+  claim every slot in 0..memory.slots.size {
+    if is_leaked(memory, slot) {
+      is_used(memory.slots, slot) and any from in 0..memory.slots.size {
+        is_leaked(memory, from) and has_link(link_table(memory), from, slot)
+      }
+    }
+  } by {
+    prove every member in 0..memory.slots.size {
+      if not is_reachable(memory, slot)
+          and is_in_abandoned_ring(memory, member)
+          and leads_to(link_table(memory), member, slot) {
+        any from in 0..memory.slots.size {
+          is_leaked(memory, from) and has_link(link_table(memory), from, slot)
+        }
+      }
+    } by {
+      paths.last_link(link_table(memory), member, slot)
+      prove every from in 0..memory.slots.size {
+        if has_link(link_table(memory), from, slot) { not is_reachable(memory, from) }
+      } by {
+        if is_reachable(memory, from) { reach.links_are_reachable(memory, from) }
+      }
+    }
+  }
+}
+
+// Each object that's left has a root, or a link from another that's left.
+spec fn is_all_referred_to(before: Memory, after: Memory) -> Bool {
+  every slot in 0..before.slots.size {
+    if is_used(after.slots, slot) {
+      before.roots.has(slot) or any from in 0..before.slots.size {
+        is_used(after.slots, from) and has_link(link_table(before), from, slot)
+      }
+    }
+  }
+}
+
+proof fn only_leaks_remain(before: Memory, after: Cascade) {
+  require only_frees(before, after.memory) and is_sound(after) and after.queue.is_empty()
+  claim every slot in 0..before.slots.size {
+    if is_used(after.memory.slots, slot) { is_reachable(before, slot) or is_leaked(before, slot) }
+  } by {
+    prove is_all_referred_to(before, after.memory) by { all_referred_to(before, after) }
+    if is_used(after.memory.slots, slot) { trace_back(before, after.memory, slot) }
+  }
+}
+
+proof fn all_referred_to(before: Memory, after: Cascade) {
+  require only_frees(before, after.memory) and is_sound(after) and after.queue.is_empty()
+  claim is_all_referred_to(before, after.memory)
+
+  prove every slot in 0..before.slots.size {
+    if is_used(after.memory.slots, slot) {
+      before.roots.has(slot)
+        or any from in 0..before.slots.size { links_of(after.memory.slots, from).has(slot) }
+    }
+  } by {
+    prove after.counts[slot] != 0
+    referenced(after.memory, slot)
+  }
+}
+
+proof fn referenced(memory: Memory, target: Size) {
+  require references_to(memory, target) != 0
+  claim memory.roots.has(target)
+    or any from in 0..memory.slots.size { links_of(memory.slots, from).has(target) }
+}
+
+// Going back along references, with ever fewer slots further back, ends at a root or in a ring.
+proof fn trace_back(before: Memory, after: Memory, slot: Int) {
+  require is_all_referred_to(before, after)
+    and 0 <= slot < before.slots.size
+    and is_used(after.slots, slot)
+  decreases paths.ancestor_count(link_table(before), slot)
+  claim is_reachable(before, slot) or is_leaked(before, slot)
+
+  spec links = link_table(before)
+  reach.roots_are_reachable(before)
+  paths.all_paths_join(links)
+  if range_list(0, links.size)
+        .first_where(from => is_used(after.slots, from) and has_link(links, from, slot))
+      is some(from) {
+    if not leads_to(links, from, from) {
+      paths.fewer_ancestors(links, from, slot)
+      trace_back(before, after, from)
+    }
+
+    if is_reachable(before, from) { reach.links_are_reachable(before, from) }
+  }
+}
