@@ -65,7 +65,6 @@ fn members_of(groups: [List<Size>]) -> Set<Size> {
 
   var members = Set<Size>()
   for ring in groups { members.extend(ring) }
-
   members
 }
 

@@ -99,10 +99,6 @@ pub fn reversed(links: [List<Size>]) -> List<List<Size>> {
 
   var backlinks = List.filled(links.size, List<Size>())
   for from, targets in links {
-    invariant every a in 0..links.size {
-      every b in 0..links.size { backlinks[b].has(a) == (a < from and links[a].has(b)) }
-    }
-
     invariant stays_in_range(backlinks)
 
     for at, to in targets {

@@ -19,7 +19,6 @@ proof fn leaks_hold_each_other(memory: Memory) {
         }
       }
     } by {
-      paths.last_link(link_table(memory), member, slot)
       prove every from in 0..memory.slots.size {
         if has_link(link_table(memory), from, slot) { not is_reachable(memory, from) }
       } by {
@@ -45,30 +44,8 @@ proof fn only_leaks_remain(before: Memory, after: Cascade) {
   claim every slot in 0..before.slots.size {
     if is_used(after.memory.slots, slot) { is_reachable(before, slot) or is_leaked(before, slot) }
   } by {
-    prove is_all_referred_to(before, after.memory) by { all_referred_to(before, after) }
     if is_used(after.memory.slots, slot) { trace_back(before, after.memory, slot) }
   }
-}
-
-proof fn all_referred_to(before: Memory, after: Cascade) {
-  require only_frees(before, after.memory) and is_sound(after) and after.queue.is_empty()
-  claim is_all_referred_to(before, after.memory)
-
-  prove every slot in 0..before.slots.size {
-    if is_used(after.memory.slots, slot) {
-      before.roots.has(slot)
-        or any from in 0..before.slots.size { links_of(after.memory.slots, from).has(slot) }
-    }
-  } by {
-    prove after.counts[slot] != 0
-    referenced(after.memory, slot)
-  }
-}
-
-proof fn referenced(memory: Memory, target: Size) {
-  require references_to(memory, target) != 0
-  claim memory.roots.has(target)
-    or any from in 0..memory.slots.size { links_of(memory.slots, from).has(target) }
 }
 
 // Going back along references, with ever fewer slots further back, ends at a root or in a ring.
@@ -80,12 +57,12 @@ proof fn trace_back(before: Memory, after: Memory, slot: Int) {
   claim is_reachable(before, slot) or is_leaked(before, slot)
 
   spec links = link_table(before)
-  reach.roots_are_reachable(before)
   paths.all_paths_join(links)
-  if range_list(0, links.size)
-        .first_where(from => is_used(after.slots, from) and has_link(links, from, slot))
-      is some(from) {
+  spec holder = range_list(0, links.size)
+    .first_where(from => is_used(after.slots, from) and has_link(links, from, slot))
+  if holder is some(from) {
     if not leads_to(links, from, from) {
+      // This is why the recursion ends.
       paths.fewer_ancestors(links, from, slot)
       trace_back(before, after, from)
     }

@@ -113,21 +113,6 @@ pub proof fn paths_reverse(links: [List<Size>], backlinks: [List<Size>], from: I
   )
 }
 
-pub proof fn last_link(links: [List<Size>], from: Int, to: Int) {
-  require 0 <= from < links.size and 0 <= to < links.size and leads_to(links, from, to)
-  claim any via in 0..links.size {
-    (via == from or leads_to(links, from, via)) and has_link(links, via, to)
-  }
-
-  all_paths_join(links)
-  spec chosen = range_list(0, links.size).map(slot => leads_to(links, from, slot) and slot != to)
-  if every via in 0..links.size {
-    not ((via == from or leads_to(links, from, via)) and has_link(links, via, to))
-  } {
-    paths_are_confined(links, from, chosen)
-  }
-}
-
 pub spec fn ancestor_count(links: [List<Size>], slot: Int) -> Int {
   range_list(0, links.size).count(from => leads_to(links, from, slot))
 }
@@ -144,6 +129,4 @@ pub proof fn fewer_ancestors(links: [List<Size>], from: Int, to: Int) {
     slot => leads_to(links, slot, from),
     slot => leads_to(links, slot, from) or slot == from,
   )
-  prove slots.count(slot => leads_to(links, slot, from) or slot == from)
-    <= ancestor_count(links, to)
 }
