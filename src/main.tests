@@ -60,6 +60,13 @@ test "--step draws one scene, with no animation" with scenarios {
   })
 }
 
+test "--speed shortens the whole animation" with scenarios {
+  with_tool(() => {
+    usual = Viewer(run_command("ring.gc").stdout).seconds
+    expect usual > 0.0 and Viewer(run_command("ring.gc --speed 2").stdout).seconds == usual / 2.0
+  })
+}
+
 // This is written out by hand, in case the models share a mistake with the program.
 test "what the audience sees in the middle of a pass, and at the end" with scenarios {
   with_tool(() => {

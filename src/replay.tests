@@ -5,6 +5,7 @@ import ./model { Model }
 // A cell is a name, "." if it's free, "-name" if it was just freed, or "@slot" if it forwards.
 pub data State {
   cells: List<Text>,
+  area_titles: List<Text> = ["memory"],
   queue: List<Text> = [],
   finished: Set<Text> = Set(),  // The objects that this pass has taken off its queue.
   focus: Size? = none,
@@ -28,7 +29,9 @@ pub type Replay {
 
 pub fn Replay.new(kind: Kind, size: Size) -> Replay {
   cells: List<Text> = List.filled(if kind is :copying { 2 * size } else { size }, ".")
-  Replay { kind, size, state: State { cells } }
+  var state = State { cells }
+  if kind is :copying { state.area_titles = ["in use", "spare"] }
+  Replay { kind, size, state }
 }
 
 // The steps of one line of script, given the model before and after it.
@@ -37,7 +40,10 @@ pub fn Replay.play(edit self, line: Str, before: Model, after: Model) -> List<Mo
   match line.words().list() {
     ["new", name] => @create(name, before)
     ["collect"] => @collect(before)
-    [_, target] | [_, _, "->", target] => @change(target, after)
+    ["hold", name] => @change("A root now points at {name}", name, "rises", after)
+    ["drop", name] => @change("The root that held {name} is dropped", name, "falls", after)
+    ["link", from, "->", to] => @change("{from} now links to {to}", to, "rises", after)
+    ["unlink", from, "->", to] => @change("The link from {from} to {to} is cut", to, "falls", after)
     else => panic("the model wrote an unknown line")
   }
 
@@ -49,6 +55,13 @@ fn Replay.show(edit self, words: Str, focus: Size? = none) {
   for edit cell in @state.cells {
     if cell.starts_with("-") { cell = "." }
   }
+}
+
+// The opening words, and then the names, as in "a, b and c." It's none if there are no names.
+fn listed(opening: Str, names: [Text]) -> Text? {
+  last = try names.last()
+  others = names[..names.size - 1].join(", ")
+  "{opening}{others}{if others.is_empty() { "" } else { " and " }}{last}."
 }
 
 fn Replay.objects(self) -> List<Text> { @state.cells.filter(cell => cell.starts_with("o")) }
@@ -83,16 +96,17 @@ fn Replay.references_to(self, name: Str, model: Model) -> Int {
   Int(model.roots.has(name)) + @objects().count(from => model.links.has((from, name)))
 }
 
-fn Replay.change(edit self, target: Str, after: Model) {
-  if @kind is not :counting { return @show(target) }
+fn Replay.change(edit self, event: Str, target: Str, direction: Str, after: Model) {
+  if @kind is not :counting { return @show("{event}.") }
   @state.queue = @objects().filter(name => @references_to(name, after) == 0)
-  @show(" to {@references_to(target, after)}.")
+  @show("{event}, so {target}'s count {direction} to {@references_to(target, after)}.")
 
   while not @state.queue.is_empty() {
     name = @state.queue.remove(0)
     slot = @free(name)
     @state.queue += after.targets(name).filter(next => @references_to(next, after) == 0)
-    @show("{name}, so it's freed.", slot)
+    effect = listed(" That takes a reference away from ", after.targets(name)) else ""
+    @show("{name}, so it's freed.{effect}", slot)
   }
 }
 
@@ -111,13 +125,15 @@ fn Replay.is_new_to_pass(self, name: Text) -> Bool {
 fn Replay.mark_and_sweep(edit self, model: Model) {
   @show("pass begins")
   @state.queue = model.roots.keys()
-  @show("roots")
+  @show(listed("mark and queue ", @state.queue) else "There are no roots")
 
   while not @state.queue.is_empty() {
     name = @state.queue.remove(0)
     @state.finished.add(name)
-    @state.queue += model.targets(name).filter(next => @is_new_to_pass(next))
-    @show("Take {name} from the queue", @slot_of(name))
+    found = model.targets(name).filter(next => @is_new_to_pass(next))
+    @state.queue += found
+    effect = listed(", and follow its links: mark and queue ", found) else ". It leads to nothing"
+    @show("Take {name} from the queue{effect}", @slot_of(name))
   }
 
   garbage = @objects().filter(name => @is_new_to_pass(name))
@@ -132,12 +148,16 @@ fn Replay.mark_and_sweep(edit self, model: Model) {
 
 fn Replay.copy_survivors(edit self, model: Model) {
   fresh_start = if @area_start == 0 { @size } else { 0 }
+  @name_areas("old area", "fresh area")
   @show("pass begins")
-  for name in model.roots { @visit(name, fresh_start, none) }
+  for name in model.roots { @visit("A root points at", name, fresh_start, none) }
 
   while not @state.queue.is_empty() {
     owner = @state.queue[0]
-    for name in model.targets(owner) { @visit(name, fresh_start, @slot_of(owner)) }
+    for name in model.targets(owner) {
+      @visit("{owner} links to", name, fresh_start, @slot_of(owner))
+    }
+
     @state.finished.add(@state.queue.remove(0))
     @show("{owner} has no links into the old area", @slot_of(owner))
   }
@@ -150,17 +170,26 @@ fn Replay.copy_survivors(edit self, model: Model) {
 
   survivors = replace(edit @state.finished, Set())
   @area_start = fresh_start
+  @name_areas("in use", "spare")
   @show("moved {survivors.size.with_noun("object", "objects")}, and freed {garbage.size} ")
 }
 
-fn Replay.visit(edit self, name: Text, fresh_start: Size, focus: Size?) {
+fn Replay.name_areas(edit self, current: Str, other: Str) {
+  @state.area_titles = [other, other]
+  @state.area_titles[@area_start / @size] = current
+}
+
+fn Replay.visit(edit self, holder: Str, name: Text, fresh_start: Size, focus: Size?) {
   from = @slot_of(name)
-  if not @is_new_to_pass(name) { return @show("forwarding address to slot {from}.", focus) }
+  if not @is_new_to_pass(name) {
+    effect = "which has moved already. The arrow follows its forwarding address to slot {from}."
+    return @show("{holder} {name}, {effect}", focus)
+  }
 
   to = @first_free(fresh_start) else panic("the survivors fitted in the old area")
   @state.cells[from] = "@{to}"
   @state.cells[to] = name
   @state.queue.push(name)
   @state.moved += 1
-  @show("{name} moves to slot {to} ", focus)
+  @show("{holder} {name}, so {name} moves to slot {to} ", focus)
 }

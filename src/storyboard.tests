@@ -19,6 +19,15 @@ test "the closing scene says what each method is left with" {
   ]
 }
 
+test "the closing scene counts all of the garbage" {
+  scenes = play(script.parse("new a b c\nlink a -> a -> b\ndrop a b c"))
+  expect scenes[scenes.size - 1].frames.map(shown => "{shown.caption}") == [
+    "The end, with 2 unreachable objects still in memory.",
+    "The end, with 3 unreachable objects still in memory.",
+    "The end, with 3 unreachable objects still in memory.",
+  ]
+}
+
 test "the others go on when counting runs out of memory" {
   scenes = play(script.parse("memory 1\nnew a\nlink a -> a\ndrop a\nnew b"))
   last = scenes[scenes.size - 1]
@@ -126,6 +135,7 @@ fn state_of(shown: Frame) -> State {
       :forwarding(_, to) => "@{to}"
       :object(occupant) => "{occupant.name}"
     }),
+    area_titles: shown.area_titles,
     queue: shown.queue.map(cell => "{shown.occupant(cell).name}"),
     finished: names_with(shown, :kept),
     focus: shown.focus,
@@ -139,7 +149,7 @@ fn names_with(shown: Frame, status: frame.Status) -> Set<Text> {
   Set.of(chosen.map(occupant => "{occupant.name}"))
 }
 
-test "slots, work queues and totals follow a plain version of each method" (
+test "slots, work queues, totals and captions follow a plain version of each method" (
   seed: u32,
   size: SmallMemory,
 ) {

@@ -16,6 +16,12 @@ test "a cascade is shown one object at a time" {
   expect frames.all(shown => shown.warning is none)
 }
 
+test "objects join the queue in the order of the links that held them" {
+  frames = play(3, "new a b c\nlink a -> c\nlink a -> b\ndrop c b a")
+  expect sketch(frames[1]) == "-a b? c? | [] | [2, 1]"
+  expect frames[1].caption.ends_with("That takes a reference away from c and b.")
+}
+
 test "a ring is pointed out once it's abandoned, and not before" {
   ring = "new a b c\nlink a -> b -> a -> c\ndrop b c"
   expect play(3, ring)[0].warning is none

@@ -7,6 +7,7 @@ pub data Panel {
   arrows: List<Text>,  // Sorted, as in "0 → 1 (reachable)" and "root → 0".
   area_titles: List<Text>,
   focus: List<Size>,
+  queue_title: Text,
   queue: List<Text>,
   bars: List<Text>,  // The meter's, in slots, as in "0..2 (reachable)".
   figures: List<Text>,
@@ -105,6 +106,7 @@ pub fn Audience.panel(self, page: [Shape], heading: Str) -> Panel {
       ring => slots.find_where(slot => ring.covers(slot.x, slot.y))
         else panic("it's around no slot")
     ),
+    queue_title: only(texts(shapes, "label").filter(text => text.starts_with("work queue"))),
     queue: texts(left_to_right(inside(boxes, tray)), "name"),
     bars: bars.map(bar => @bar(bar, meter, slots.size)),
     figures: texts(shapes, "figures") + texts(shapes.filter(shape => shape.y > meter.y), "label"),

@@ -97,7 +97,14 @@ fn expected_arrows(shown: Frame, area_size: Size) -> List<Text> {
   arrows.sorted()
 }
 
-fn expected_panel(shown: Frame, area_size: Size, queue_room: Size) -> Panel {
+table expected_labels(method: Method) -> (Str, Str) {
+  :counting => ("Reference counting", "work queue: count is 0, not yet freed")
+  :marking  => ("Mark and sweep", "work queue: marked, links not yet followed")
+  :copying  => ("Copying", "work queue: moved, links not yet updated")
+}
+
+fn expected_panel(method: Method, shown: Frame, area_size: Size) -> Panel {
+  queue_room = if method is :copying { 8 } else { 5 }
   var queue = shown.queue.map(cell => "{shown.occupant(cell).name}")
   if queue.size > queue_room {
     queue = queue[..queue_room - 1] + ["+{queue.size - queue_room + 1}"]
@@ -118,6 +125,7 @@ fn expected_panel(shown: Frame, area_size: Size, queue_room: Size) -> Panel {
     arrows: expected_arrows(shown, area_size),
     area_titles: shown.area_titles,
     focus: if shown.focus is some(cell) { [cell] } else { [] },
+    queue_title: expected_labels(method).1,
     queue,
     bars,
     figures: [
@@ -138,13 +146,9 @@ fn check_panels(source: Str) {
   expect steps.size == scenes.size
 
   for at, scene in scenes {
-    for (heading, method, queue_room) in [
-      ("Reference counting", Method.counting, 5),
-      ("Mark and sweep", :marking, 5),
-      ("Copying", :copying, 8),
-    ] {
-      expect audience.panel(steps[at], heading)
-        == expected_panel(scene.frame(method), parsed.memory_size, queue_room)
+    for method in Method.all {
+      expect audience.panel(steps[at], expected_labels(method).0)
+        == expected_panel(method, scene.frame(method), parsed.memory_size)
     }
   }
 }

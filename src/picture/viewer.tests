@@ -22,7 +22,7 @@ pub fn Shape.covers(self, x: Int, y: Int) -> Bool {
   @x <= x <= @x + @width and @y <= y <= @y + @height
 }
 
-pub type Viewer { elements: List<Element> = [], style: Text = "", seconds: F64 = 0.0 }
+pub type Viewer { elements: List<Element> = [], style: Text = "", pub readonly seconds: F64 = 0.0 }
 
 // A child of the <svg>, with all that's in it. Only these can be animated.
 data Element { shapes: List<Shape> = [], opacity: Track, position: Track, curve: Track }
