@@ -45,10 +45,12 @@ pub fn find(memory: Memory) -> Leaks {
         and not is_in_abandoned_ring(memory, slot))
   }
 
-  links = memory.slots.map(slot => if slot is some(object) { object.links } else { List<Size>() })
-  prove links == link_table(memory)
   garbage = garbage_in(memory)
   proof garbage_has_whole_rings(memory, garbage)
+  if garbage.is_empty() { return Leaks { rings: [], stuck: [] } }
+
+  links = memory.slots.map(slot => if slot is some(object) { object.links } else { List<Size>() })
+  prove links == link_table(memory)
   abandoned = rings.among(links, garbage)
   members = members_of(abandoned)
   prove every slot in 0..links.size { members.has(slot) == is_in_abandoned_ring(memory, slot) }
