@@ -33,18 +33,33 @@ With no file it reads standard input, and with no `-o` it prints. It exits with 
 
 ## What's proved
 
-These hold of the collectors, for every memory, whenever they finish:
+These hold of the collectors, for every memory:
 
 - No method frees a reachable object, and none leaves a root or a link pointing at a free slot.
 - After a marking or a copying pass, exactly the reachable objects remain.
 - Copying gives each survivor a slot of its own, and every root and link then leads to the same object as before.
+- A change adds or removes the one root or link that it names, and leaves all the others.
 - Each reference count equals the number of references to its object, and no object is left with a count of 0.
-- No method changes the number of slots, and the meter counts each slot that's drawn as either used or free. That all of them are drawn is only tested.
+- The garbage that counting keeps is exactly the abandoned rings and the unreachable objects that they lead to.
+- The search for rings lists every abandoned ring once and whole, and nothing else. It also finds just the objects that they trap.
+- No method changes the number of slots, and the used and free figures that are worked out for a frame add up to that frame's slots.
+- All three collectors finish, and so does the search for rings. The collectors never panic, short of a count of 2^63 or the computer's own memory running out.
+
+The proofs speak of slots, and of the memory before and after a change or a pass. They stop short of the script, of the steps in between and of the picture. They don't rule out a panic in the search for rings, or in the code that shows a collector's steps.
+
+## What's checked as it runs
+
+The program panics, and writes no picture, if a collector is given a change that its memory doesn't allow, a name that it has freed, or a new object with no slot for it. Scripts that would do that are refused first, which is only tested.
 
 ## What's only tested
 
-That the collectors finish, and all that lies on either side of them: reading the script, turning its lines into changes to memory, finding abandoned rings, the captions and the drawing. Random scripts are compared, scene by scene, with an independent model, so the rules are also tested in the middle of a pass. Text widths are estimated, and the look was checked by eye in Chromium alone.
+- **From script to frames.** Reading a script and refusing a bad one are tested by examples. Random scripts of 40 lines and up to 8 slots are compared, step by step, with an independent model and a plain version of each method. That covers the rules in the middle of a pass and after one that a full memory starts. It also covers each object's slot, the work queues, the totals, the names and numbers in the captions, and which ring the warning puts each name in.
+- **From frames to picture.** The tests play the finished SVG, for random scripts and the examples, and read each panel as the audience would: boxes by their slots, arrows by their ends and colors by the legend. At each step it has to show all of its method's frame, and no more.
+
+Fades and glides are tested on single shapes, and whole pictures only once they're at rest. Text widths are estimated. Nothing tests whether shapes overlap, and the look was checked by eye in Chromium alone.
 
 ## The code
 
-`memory` and `reach` define the memory and reachability, and `counting`, `marking` and `copying` are the collectors. `script` and `program` read and check a script. `lanes/` turns the collectors' steps into captioned frames, `storyboard` lines those up, and `picture/` draws them.
+`memory` and `reach` define the memory and reachability, and `counting`, `marking` and `copying` are the collectors. `leaks` finds abandoned rings, with `rings` and `paths`, and `proofs/` has the longer lemmas. `script` and `program` read and check a script. `lanes/` turns the collectors' steps into captioned frames, `storyboard` lines those up, and `picture/` draws them.
+
+Among the tests, `model` makes the random scripts and `replay` is the plain version of each method. `picture/viewer` plays an SVG, and `picture/audience` reads it.
