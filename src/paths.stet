@@ -99,8 +99,6 @@ pub fn reversed(links: [List<Size>]) -> List<List<Size>> {
 
   var backlinks = List.filled(links.size, List<Size>())
   for from, targets in links {
-    invariant stays_in_range(backlinks)
-
     for at, to in targets {
       invariant every a in 0..links.size {
         every b in 0..links.size {
