@@ -47,6 +47,13 @@ test "files and options that can't be used" with scenarios {
   })
 }
 
+test "--out can't overwrite a script that came by standard input" with scenarios {
+  with_tool(() => {
+    expect run_command("-o ring.gc", input: ring) == refusal(2, "--out would overwrite the script")
+    expect read_file("ring.gc") == ring
+  })
+}
+
 test "--step draws one scene, with no animation" with scenarios {
   with_tool(() => {
     source = "new a\nlink a -> a\ndrop a"
