@@ -19,7 +19,7 @@
 - An object has at most one root, and at most one link to any one object. Adding one that's there, or removing one that isn't, is refused.
 - `title` and `memory` may each come once, on any line, and apply from the start.
 - `#` starts a comment, except after `say` and `title`.
-- A script with a mistake writes nothing, and `--out` may not be the script itself.
+- A script with a mistake writes nothing. `--out` may not be the script or an exact copy of it, even if the script is piped in.
 - During a copying pass, a link points at its object's forwarding address until the collector gets to that link. A forwarding address counts as a used slot.
 - Steps that only build objects up are brisk, and the rest wait for their captions to be read. `--speed` is from 0.01 to 100.
 - A name that's too long for its box shrinks, and is then cut short. A queue that's too long ends with a count of the rest.

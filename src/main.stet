@@ -37,12 +37,12 @@ fn main() -> u8 {
 type Unusable { message: Text }
 
 fn run(options: Options) {
-  (input, output) = (options.script?.path(), options.out?.path())
-  if input is some(from) and output is some(to) and io.is_same_file(from, to) {
+  source = io.reader_or_stdin(options.script?.path()).read_all()
+  output = options.out?.path()
+  if output is some(path) and holds_script(path, source) {
     fail Unusable { message: "--out would overwrite the script" }
   }
 
-  source = io.reader_or_stdin(input).read_all()
   parsed = script.parse(source.utf8() else fail Unusable { message: "the script isn't UTF-8 text" })
   scenes = storyboard.play(parsed)
   svg = match options.step {
@@ -52,6 +52,15 @@ fn run(options: Options) {
   }
 
   io.save_or_print(output, add => add(svg))
+}
+
+// A script that's piped in has no path to compare, so this goes by what's in the file.
+fn holds_script(path: Path, source: [u8]) -> Bool {
+  existing = io.stat(path) else return false
+  existing.kind is :file
+    and not source.is_empty()
+    and existing.size == source.size
+    and io.read(path) == source
 }
 
 fn report(exit_code: u8, message: Str) -> u8 {

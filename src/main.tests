@@ -54,6 +54,14 @@ test "--out can't overwrite a script that came by standard input" with scenarios
   })
 }
 
+test "an empty file isn't mistaken for an empty script" with scenarios {
+  with_tool(() => {
+    write_file("new.svg", "")
+    expect run_command("-o new.svg") == CommandResult {}
+    expect read_file("new.svg") == run_command("").stdout
+  })
+}
+
 test "--step draws one scene, with no animation" with scenarios {
   with_tool(() => {
     source = "new a\nlink a -> a\ndrop a"
