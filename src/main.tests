@@ -115,6 +115,16 @@ test "what the audience sees in the middle of a pass, and at the end" with scena
   })
 }
 
+test "the meter doesn't blame a ring for garbage that counting is about to free" with scenarios {
+  with_tool(() => {
+    source = "new a b x y z\nlink a -> b -> a\nlink x -> y -> z\ndrop a b y z x"
+    still = Viewer(run_command("--step 15", input: source).stdout)
+    counting = Audience(still).panel(still.without_animation(), "Reference counting")
+    expect counting.queue == ["x"]
+    expect counting.bars == ["0..2 (kept by mistake)", "2..5 (unreachable)"]
+  })
+}
+
 test "whatever fails, the picture is the old one or the new one" with scenarios {
   with_tool(() => check_all_or_nothing("ring.gc -o old.svg"))
 }
