@@ -113,15 +113,18 @@ fn expected_panel(method: Method, shown: Frame, area_size: Size) -> Panel {
   size = shown.cells.size
   used = shown.occupants().size + shown.cells.count(cell => cell is :forwarding(_, _))
   garbage = shown.occupants().count(occupant => not occupant.is_reachable)
+  slots = expected_slots(shown)
+
+  // The meter calls just as many slots kept by mistake as the boxes do.
+  live_end = used - garbage
+  leaked_end = live_end + slots.count(slot => slot.ends_with("(kept by mistake)"))
   var bars = List<Text>()
-  if used > garbage { bars.push("0..{used - garbage} (reachable)") }
-  if garbage > 0 {
-    meaning = if shown.warning is none { "unreachable" } else { "kept by mistake" }
-    bars.push("{used - garbage}..{used} ({meaning})")
-  }
+  if live_end > 0 { bars.push("0..{live_end} (reachable)") }
+  if leaked_end > live_end { bars.push("{live_end}..{leaked_end} (kept by mistake)") }
+  if used > leaked_end { bars.push("{leaked_end}..{used} (unreachable)") }
 
   Panel {
-    slots: expected_slots(shown),
+    slots,
     arrows: expected_arrows(shown, area_size),
     area_titles: shown.area_titles,
     focus: if shown.focus is some(cell) { [cell] } else { [] },
