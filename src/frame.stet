@@ -28,8 +28,8 @@ pub type Status = idle | queued | kept | leaked
 // How many objects have been freed, and how many moves made, since the script began.
 pub data Totals { freed: Int = 0, moved: Int = 0 }
 
-// The garbage is a part of what's used.
-pub data Usage { used: Int, free: Int, garbage: Int }
+// The garbage is a part of what's used, and what's leaked is a part of the garbage.
+pub data Usage { used: Int, free: Int, garbage: Int, leaked: Int }
 
 pub fn Frame.usage(self) -> Usage {
   claim result.used + result.free == @cells.size
@@ -38,6 +38,7 @@ pub fn Frame.usage(self) -> Usage {
     used: @cells.count(cell => cell is :object(_) | :forwarding(_, _)),
     free: @cells.count(cell => cell is :free | :just_freed(_)),
     garbage: @cells.count(cell => cell is :object(occupant) and not occupant.is_reachable),
+    leaked: @cells.count(cell => cell is :object(occupant) and occupant.status is :leaked),
   }
 }
 

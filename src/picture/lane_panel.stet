@@ -115,12 +115,14 @@ fn LanePanel.queue(self, frame: Frame) -> List<Sprite> {
 fn LanePanel.meter(self, frame: Frame) -> Html {
   usage = frame.usage()
   size = frame.cells.size
-  live_width = @inner_width() * (usage.used - usage.garbage) / size
-  garbage_width = @inner_width() * usage.used / size - live_width
-  garbage_class = if frame.warning is none { "garbage" } else { "leaked" }
+  live = usage.used - usage.garbage
+  live_end = @inner_width() * live / size
+  leaked_end = @inner_width() * (live + usage.leaked) / size
+  used_end = @inner_width() * usage.used / size
   """
-    <rect class='bar live' width='{live_width}' height='10'/>
-    <rect class='bar {garbage_class}' x='{live_width}' width='{garbage_width}' height='10'/>
+    <rect class='bar live' width='{live_end}' height='10'/>
+    <rect class='bar leaked' x='{live_end}' width='{leaked_end - live_end}' height='10'/>
+    <rect class='bar garbage' x='{leaked_end}' width='{used_end - leaked_end}' height='10'/>
     <text class='figures' y='31'>{usage.used} used + {usage.free} free = {size.with_noun("slot", "slots")}</text>
     <text class='label' y='52'>freed {frame.totals.freed} · moved {frame.totals.moved} · garbage kept {usage.garbage}</text>
     """
