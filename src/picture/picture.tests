@@ -20,6 +20,12 @@ test "a scene lasts longer the more there is to read that's new" {
   expect duration_ms(scenes, 2) == 1200
 }
 
+test "a sentence with no spaces in it gets time to be read" {
+  scenes =
+    storyboard.play(script.parse("say 每个对象的引用计数仍然是一，所以引用计数永远无法释放它们。"))
+  expect duration_ms(scenes, 1) >= 1200 + 1000
+}
+
 test "building up is brisk, but not making garbage or making room" {
   scenes = storyboard.play(script.parse("memory 2\nnew a b\nlink a -> b\ndrop b a\nnew c"))
   for at in 0..scenes.size { expect (duration_ms(scenes, at) == 1200) == (1 <= at <= 4) }
