@@ -26,6 +26,23 @@ test "a sentence with no spaces in it gets time to be read" {
   expect duration_ms(scenes, 1) >= 1200 + 1000
 }
 
+// An ideograph or a kana says at least as much as two letters.
+table Scrap      | text: Str | letters: Int {
+  latin          | "ring"    | 4
+  cyrillic       | "цикл"    | 4
+  thai           | "วงแหวน"  | 6
+  chinese        | "循环"    | 4
+  japanese       | "ごみ"    | 4
+  space          | " "       | 0
+  no_break_space | "\u{a0}"  | 0
+}
+
+test "nobody has to read over 50 letters a second, in any writing" (scraps: List<Scrap>) {
+  words = scraps.map(scrap => "{scrap.text}").join("")
+  scenes = storyboard.play(script.parse("say {words}."))
+  expect duration_ms(scenes, 1) - scene_ms >= 20 * scraps.sum(scrap => scrap.letters)
+}
+
 test "building up is brisk, but not making garbage or making room" {
   scenes = storyboard.play(script.parse("memory 2\nnew a b\nlink a -> b\ndrop b a\nnew c"))
   for at in 0..scenes.size { expect (duration_ms(scenes, at) == 1200) == (1 <= at <= 4) }
