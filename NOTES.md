@@ -21,7 +21,7 @@
 - `#` starts a comment, except after `say` and `title`.
 - A script with a mistake writes nothing. `--out` may not be the script or an exact copy of it, even if the script is piped in.
 - During a copying pass, a link points at its object's forwarding address until the collector gets to that link. A forwarding address counts as a used slot.
-- Steps that only build objects up are brisk, and the rest wait for their captions to be read. `--speed` is from 0.01 to 100.
+- Steps that only build objects up are brisk, and the rest wait for their captions to be read, with or without spaces between the words. `--speed` is from 0.01 to 100.
 - A name that's too long for its box shrinks, and is then cut short. A queue that's too long ends with a count of the rest.
 - A viewer that can't animate shows the last step.
 - Scripts have no size limit. Time and memory grow with the slots times the steps.

@@ -1,5 +1,6 @@
 // Lays the page out, and films each scene on it.
 import markup
+import unicode
 import ../script { Script }
 import ../storyboard { Method, Scene }
 import ./film { Film, Sprite, StillMs }
@@ -21,6 +22,7 @@ const footer_height = 44
 
 const scene_ms = 1200
 const reading_ms_per_word = 130
+const columns_per_word = 6
 const closing_pause_ms = 3000
 
 pub fn draw(script: Script, scenes: [Scene], speed: F64) -> Text {
@@ -48,10 +50,15 @@ fn duration_ms(scenes: [Scene], at: Size) -> StillMs {
   earlier: List<Text> = if at == 0 { [] } else { texts_in(scenes[at - 1]) }
   var words = 0
   for text in texts_in(scenes[at]) {
-    if not earlier.has(text) { words = max(words, text.words().count()) }
+    if not earlier.has(text) { words = max(words, words_to_read(text)) }
   }
 
   scene_ms + words * reading_ms_per_word + if at == scenes.size - 1 { closing_pause_ms } else { 0 }
+}
+
+// Not all writing has spaces between its words, so a text's length counts too.
+fn words_to_read(text: Str) -> Int {
+  max(text.words().count(), unicode.display_width(text).ceil_div(columns_per_word))
 }
 
 fn texts_in(scene: Scene) -> List<Text> {
