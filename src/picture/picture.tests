@@ -48,6 +48,13 @@ test "building up is brisk, but not making garbage or making room" {
   for at in 0..scenes.size { expect (duration_ms(scenes, at) == 1200) == (1 <= at <= 4) }
 }
 
+test "the step at which counting runs out of memory isn't brisk" {
+  scenes = storyboard.play(script.parse("memory 1\nnew a\nlink a -> a\ndrop a\ncollect\nnew b"))
+  at = scenes.size - 2
+  expect scenes[at].frame(:counting).caption.starts_with("Out of memory!")
+  expect duration_ms(scenes, at) > 1200
+}
+
 test "a long narration pushes the panels down by whole rows" {
   tops = ["word", "word ".repeat(40)].map(words => {
     parsed = script.parse("say {words}")
