@@ -178,6 +178,28 @@ test "slots, work queues, totals and captions follow a plain version of each met
   }
 }
 
+test "a step is routine just when every method that's running simply does as the line says" (
+  seed: u32,
+  size: SmallMemory,
+) {
+  sample = model.random_script(seed, size, each(Style.all))
+  scenes = play(script.parse(sample.source()))
+  for at, scene in scenes {
+    number = scene.line_number else continue
+    line = sample.lines[number - 1]
+    made = Set<Text>.of(if line.starts_with("new") { ["o{number}"] } else { [] })
+    is_only_step = scenes.count(other => other.line_number == number) == 1
+    only_builds = Method.all.all(method => {
+      (before, after) = (scenes[at - 1].frame(method), scene.frame(method))
+      before.has_stopped
+        or (names_in(after) == names_in(before).union(made)
+          and after.usage().garbage == before.usage().garbage)
+    })
+
+    expect scene.is_routine == (line != "collect" and is_only_step and only_builds)
+  }
+}
+
 test "the random scripts reach the rarer kinds of leak" {
   ends = List.filled_by(40, seed => model.random_script(u32(seed), 8, :tangled).models[40])
   expect ends.any(end => end.abandoned_rings().count(ring => ring.size > 1) > 1)
