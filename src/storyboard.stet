@@ -44,7 +44,7 @@ pub fn play(script: Script) -> List<Scene> {
       ]
       scene.is_routine = action is :create(_) | :change(_)
         and reachable.has_all(reachable_before)
-        and lanes.all(frames => frames.size <= 1)
+        and lanes.all(frames => frames.size <= 1 and not frames.any(shown => shown.has_stopped))
       scenes += side_by_side(edit scene, lanes)
     }
   }
