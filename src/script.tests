@@ -31,6 +31,11 @@ test "a name is the same however its accents are encoded" {
   expect actions("new cafe\u{301} 木") == [:create("caf\u{e9}"), :create("木")]
 }
 
+test "a name may be a word in Hindi, Thai or Tamil" {
+  name = each("वस्तु", "ต้นไม้", "பட்டியல்")
+  expect actions("new {name}") == [:create(name)]
+}
+
 test "a mistake says where it is and what to write" {
   expect mistake("new a\n\nfree a").starts_with("3: 'free' isn't a command: use new, link,")
   expect mistake("new") == "1: expected one or more names, as in: new a b"
