@@ -36,6 +36,32 @@ test "a name may be a word in Hindi, Thai or Tamil" {
   expect actions("new {name}") == [:create(name)]
 }
 
+// The characters that have this Unicode property, leaving out the invisible ones.
+fn visible_chars(property: Str) -> List<Char> {
+  ranges = unicode.property_ranges(property) else panic("there's no such property")
+  var chars = List<Char>()
+  for range in ranges.chunks(2) {
+    for code in range[0]..=range[1] {
+      if Char.of(u32(code)) is some(c) and not unicode.is_default_ignorable(c) { chars.push(c) }
+    }
+  }
+
+  chars
+}
+
+test "every letter and digit can be in a name, and so can a letter's marks" {
+  (property, before) = each(("L", ""), ("Nd", ""), ("Mn", "a"), ("Mc", "a"))
+  for c in visible_chars(property) { expect mistake("new {before}{c}") == "none" }
+}
+
+test "punctuation, symbols, invisible marks and a mark on nothing can't be" {
+  for c in visible_chars("P") + visible_chars("S") {
+    if c is not '_' | '#' { expect mistake("new a{c}").contains("can't be a name") }
+  }
+
+  expect mistake("new {each("a\u{fe0f}", "a\u{200b}", "\u{301}a")}").contains("can't be a name")
+}
+
 test "a mistake says where it is and what to write" {
   expect mistake("new a\n\nfree a").starts_with("3: 'free' isn't a command: use new, link,")
   expect mistake("new") == "1: expected one or more names, as in: new a b"
