@@ -111,9 +111,16 @@ fn parse_chain(command: Str, rest: Str) -> List<(Text, Text)> {
 
 fn parse_name(word: Str) -> Text {
   name = unicode.nfc(word)
-  if not name.chars.all(c => unicode.is_letter(c) or c.is_digit() or c == '_') {
-    fail BadLine { message: "'{word}' can't be a name: use letters, digits and _" }
+  for at, c in name.char_list() {
+    if not (unicode.is_letter(c) or unicode.is_digit(c) or c == '_' or (at > 0 and is_mark(c))) {
+      fail BadLine { message: "'{word}' can't be a name: use letters, digits and _" }
+    }
   }
 
   name
+}
+
+// An accent, or a vowel sign as in Hindi. An invisible one would let two names look the same.
+fn is_mark(c: Char) -> Bool {
+  unicode.category(c) is :nonspacing_mark | :spacing_mark and not unicode.is_default_ignorable(c)
 }
