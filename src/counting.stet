@@ -34,13 +34,16 @@ pub spec fn links_to(slot: Object?, target: Size) -> Int {
 }
 
 pub fn Counted.new(size: Size) -> Counted {
-  claim result.memory.slots.size == size
+  claim result.memory.slots.size == size and result.memory.roots.is_empty()
+  claim every slot in result.memory.slots { slot is none }
 
   Counted { memory: Memory(size), counts: List.filled(size, 0) }
 }
 
 pub fn Counted.create(edit self, name: Str) -> Size {
   require not @memory.is_full()
+  claim terminates
+  claim never panics
   claim result < @counts.size and (old @memory).slots[result] is none
   claim @memory.slots == (old @memory).slots.with_item_at(result, Object { name })
   claim @memory.roots == (old @memory).roots + [result]
