@@ -3,6 +3,11 @@
 ## Open questions about the spec
 - **Is the copying collector's fresh area part of the memory, or extra?** Here it's extra. With `memory 8`, each method has room for 8 objects, and copying has two areas of 8, so its used and free slots add up to 16.
 - **What happens when memory is full?** Marking and copying collect, and carry on. Counting can't, so if abandoned rings have filled its memory, it's shown as out of memory while the others go on. A script whose reachable objects alone don't fit is refused.
+- **Should a long name lose its middle instead of its end?** Here it loses its end, after 9 characters in a queue and 11 in a box with a count. So `list_node_1` and `list_node_2` both show as `list_nod…` in a queue. Captions have the whole name.
+- **Should `unlink a -> b -> c` work when only `a` leads to `b`?** Here links are cut from left to right, so it's refused, since `b` is unreachable after the first cut. Cutting from the right would allow it.
+- **Should `memory` have a limit?** Here it has none. With a four-line script, `memory 65536` makes a 33 MB picture, and a far larger number runs the computer out of memory, which exits with 102 at best.
+- **Should a lone CR end a line, as in files from classic Mac OS?** Here only LF and CR LF do. Such a file is read as one line, so if it starts with a comment, its picture is empty.
+- **Should text get more room?** Widths are estimated, and a full row of Russian capitals can run a letter off the page. Wider estimates would wrap other text sooner.
 
 ## Rules that must always hold
 1. No reachable object is ever freed.
@@ -24,4 +29,4 @@
 - Steps that only build objects up are brisk, and the rest wait for their captions to be read, with or without spaces between the words. `--speed` is from 0.01 to 100.
 - A name that's too long for its box shrinks, and is then cut short. A queue that's too long ends with a count of the rest.
 - A viewer that can't animate shows the last step.
-- Scripts have no size limit. Time and memory grow with the slots times the steps.
+- Scripts have no size limit. Time and memory grow with the number of slots and links, times the steps.

@@ -42,8 +42,8 @@ These hold of the collectors, for every memory:
 - Each reference count equals the number of references to its object, and no object is left with a count of 0.
 - The garbage that counting keeps is exactly the abandoned rings and the unreachable objects that they lead to.
 - The search for rings lists every abandoned ring once and whole, and nothing else. It also finds just the objects that they trap.
-- No method changes the number of slots, and the used and free figures that are worked out for a frame add up to that frame's slots.
-- All three collectors finish, and so does the search for rings. The collectors never panic, short of a count of 2^63 or the computer's own memory running out.
+- No method changes the number of slots, and each step's used and free figures add up to the slots in that step. That each figure is right, and that a step has all of the memory's slots, is only tested.
+- All three collectors finish, and so does the search for rings. Given a change that their memory allows, the collectors never panic, short of a count of 2^63 or the computer's own memory running out.
 
 The proofs speak of slots, and of the memory before and after a change or a pass. They stop short of the script, of the steps in between and of the picture. They don't rule out a panic in the search for rings, or in the code that shows a collector's steps.
 
@@ -53,7 +53,8 @@ The program panics, and writes no picture, if a collector is given a change that
 
 ## What's only tested
 
-- **From script to frames.** Reading a script and refusing a bad one are tested by examples. Random scripts of 40 lines and up to 8 slots are compared, step by step, with an independent model and a plain version of each method. That covers the rules in the middle of a pass and after one that a full memory starts. It also covers each object's slot, the work queues, the totals, the names and numbers in the captions, and which ring the warning puts each name in.
+- **Keeping the script.** `--out` is tried against a script that comes by name, by link, by redirection and by pipe.
+- **From script to frames.** Reading a script and refusing a bad one are tested by examples. Random scripts of 40 lines and up to 8 slots are compared, step by step, with an independent model and a plain version of each method. That covers the rules in the middle of a pass and after one that a full memory starts. It also covers each object's slot, the work queues, the totals, the names and numbers in the captions, which ring the warning puts each name in, and which steps are brisk.
 - **From frames to picture.** The tests play the finished SVG, for random scripts and the examples, and read each panel as the audience would: boxes by their slots, arrows by their ends and colors by the legend. At each step it has to show all of its method's frame, and no more.
 
 Fades and glides are tested on single shapes, and whole pictures only once they're at rest. Text widths are estimated. Nothing tests whether shapes overlap, and the look was checked by eye in Chromium alone.
