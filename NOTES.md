@@ -20,7 +20,7 @@
 ## Other rules that a user would notice
 - Every object takes one slot, the first that's free, however many links it has.
 - A script can't name an object that's unreachable by then, since no real program could.
-- A name has `_`, and letters and digits from any language, with their accents and vowel signs. It can't be used for a second object.
+- A name is made of letters, digits and `_`. The letters and digits may be from any language, with their accents and vowel signs. It can't be used for a second object.
 - An object has at most one root, and at most one link to any one object. Adding one that's there, or removing one that isn't, is refused.
 - `title` and `memory` may each come once, on any line, and apply from the start.
 - `#` starts a comment, except after `say` and `title`.
