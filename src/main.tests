@@ -125,6 +125,23 @@ test "the meter doesn't blame a ring for garbage that counting is about to free"
   })
 }
 
+test "objects that are numbered at the end can be told apart" with scenarios {
+  with_tool(() => {
+    source = "new list_node_1 list_node_2 customer_order_1 customer_order_2\ncollect\n"
+    expect run_command("--step 7 -o names.svg", input: source) == CommandResult {}
+    still = Viewer(read_file("names.svg") else "")
+    (audience, page) = (Audience(still), still.without_animation())
+
+    marking = audience.panel(page, "Mark and sweep")
+    expect marking.queue == ["list…de_1", "list…de_2", "cust…er_1", "cust…er_2"]
+    expect marking.slots.map(slot => "{slot.cut(' ').0}")
+      == ["list_node_1", "list_node_2", "customer_order_1", "customer_order_2"]
+    expect marking.caption.contains("customer_order_1 and customer_order_2")
+    expect audience.panel(page, "Reference counting").slots.map(slot => "{slot.cut(' ').0}")
+      == ["list_node_1", "list_node_2", "custo…der_1", "custo…der_2"]
+  })
+}
+
 test "whatever fails, the picture is the old one or the new one" with scenarios {
   with_tool(() => check_all_or_nothing("ring.gc -o old.svg"))
 }
