@@ -204,6 +204,21 @@ test "so do panels whose queues are too long to show" {
   check_panels("new a b c d e f g h i j\ncollect")
 }
 
+type StemLength = Int where 1 <= it <= 24
+
+test "wherever a numbered object's name is drawn, it shows its start and its number" (
+  length: StemLength,
+) {
+  (a, b) = ("n{"x".repeat(length)}1", "n{"x".repeat(length)}2")
+  for page in Viewer(svg_of("new {a} {b}\nlink {a} -> {b}\ndrop {b}\ncollect\ndrop {a}")).steps() {
+    for shape in page {
+      if not shape.is_a("text", "name") or shape.classes.has("forwarding") { continue }
+      expect shape.text.starts_with("nx")
+      expect shape.text.ends_with("x1") or shape.text.ends_with("x2")
+    }
+  }
+}
+
 test "each step shows the lecturer's words, and highlights the line that's being played" {
   parsed = script.parse(examples[each(0..examples.size)].1.utf8_lossy())
   scenes = storyboard.play(parsed)
