@@ -3,7 +3,6 @@
 ## Open questions about the spec
 - **Is the copying collector's fresh area part of the memory, or extra?** Here it's extra. With `memory 8`, each method has room for 8 objects, and copying has two areas of 8, so its used and free slots add up to 16.
 - **What happens when memory is full?** Marking and copying collect, and carry on. Counting can't, so if abandoned rings have filled its memory, it's shown as out of memory while the others go on. A script whose reachable objects alone don't fit is refused.
-- **Should a long name lose its middle instead of its end?** Here it loses its end, after 9 characters in a queue and 11 in a box with a count. So `list_node_1` and `list_node_2` both show as `list_nod…` in a queue. Captions have the whole name.
 - **Should `unlink a -> b -> c` work when only `a` leads to `b`?** Here links are cut from left to right, so it's refused, since `b` is unreachable after the first cut. Cutting from the right would allow it.
 - **Should `memory` have a limit?** Here it has none. With a four-line script, `memory 65536` makes a 33 MB picture, and a far larger number runs the computer out of memory, which exits with 102 at best.
 - **Should a lone CR end a line, as in files from classic Mac OS?** Here only LF and CR LF do. Such a file is read as one line, so if it starts with a comment, its picture is empty.
@@ -16,6 +15,7 @@
 4. Used and free slots always add up to the memory's size.
 5. The count on an object is the number of references to it, and counting frees an object just when that reaches zero.
 6. Every abandoned ring that counting keeps is pointed out, and nothing else is called one.
+7. A name that's cut short still shows both its start and its end, inside its box.
 
 ## Other rules that a user would notice
 - Every object takes one slot, the first that's free, however many links it has.
@@ -27,6 +27,8 @@
 - A script with a mistake writes nothing. `--out` may not be the script or an exact copy of it, even if the script is piped in.
 - During a copying pass, a link points at its object's forwarding address until the collector gets to that link. A forwarding address counts as a used slot.
 - Steps that only build objects up are brisk, and the rest wait for their captions to be read, with or without spaces between the words. `--speed` is from 0.01 to 100.
-- A name that's too long for its box shrinks, and is then cut short. A queue that's too long ends with a count of the rest.
+- A name is cut to 9 columns in a queue, 11 in a box with a count or a tick, and 16 in any other box. Beside the `…`, half go to its start and half to its end, and an odd one goes to the end.
+- A cut never parts a letter from its accents or vowel signs, which are what Unicode calls marks. A first or last letter that's wider than its half takes room from the other side, and if those two alone don't fit, they're squeezed.
+- A queue that's too long ends with a count of the rest.
 - A viewer that can't animate shows the last step.
 - Scripts have no size limit. Time and memory grow with the number of slots and links, times the steps.

@@ -19,7 +19,15 @@ test "wrapping loses no letter, and no row is too wide" (lengths: List<Length>) 
 test "a long name shrinks before it's cut" {
   expect name("tree", 0, 0, 18, 62).text().ends_with("font-size='18'>tree</text>")
   expect name("left_leaf", 0, 0, 18, 62).text().ends_with("font-size='11'>left_leaf</text>")
-  expect name("leftmost_leaf", 0, 0, 18, 62).text().ends_with("font-size='10'>leftmost_…</text>")
+  expect name("leftmost_leaf", 0, 0, 18, 62).text().ends_with("font-size='10'>left…_leaf</text>")
+}
+
+test "a first or last letter that's wider than its half stays, and the other side gives way" {
+  expect without_middle("र्त्स्न्याabcdefg", 9) == "र्त्स्न्या…fg"
+  expect without_middle("abcdefgर्त्स्न्या", 9) == "ab…र्त्स्न्या"
+  expect name("र्त्स्न्याaर्त्स्न्या", 0, 0, 15, 56)
+    .text()
+    .ends_with("textLength='56' lengthAdjust='spacingAndGlyphs'>र्त्स्न्या…र्त्स्न्या</text>")
 }
 
 // What a reader takes for one letter, with its accents and vowel signs.
@@ -32,7 +40,7 @@ table Letter   | text: Str    | columns: Int {
   thai         | "น้ำ"         | 2
   tamil        | "கொ"         | 2
   burmese      | "သား"        | 3
-  conjunct     | "र्त्स्न्या"     | 5
+  conjunct     | "र्त्स्न्या"     | 6
   overburdened | "கொொொொொொொொொ" | 10
 }
 
@@ -51,8 +59,9 @@ table Place   | width: Int | room: Int {
 data Drawn { start: List<Letter>, end: List<Letter>?, width: F64 }
 
 fn drawn(letters: [Letter], place: Place) -> Drawn {
-  [:start(tag), :text(text), :end(_)] =
-    html.tokens(name(spelling(letters), 0, 0, 18, place.width).text()) else panic("it's one text")
+  element = name(spelling(letters), 0, 0, 18, place.width).text()
+  [:start(tag), ..] = html.tokens(element) else panic("it has no tag")
+  text = element.trim_suffix("</text>").cut('>').1 else panic("its tag doesn't end")
 
   (before, after) = text.cut_text("…")
   start = letters[..count_spelled(letters.size, before, count => spelling(letters[..count]))]
