@@ -33,6 +33,16 @@ test "a mistake in the script names its line, and leaves the old picture" with s
   })
 }
 
+test "a lone CR ends a line, even among other line endings" with scenarios {
+  with_tool(() => {
+    write_file("pair.gc", "# A pair\rnew a b\rlink a -> b\r")
+    expect run_command("pair.gc --step 6") == refusal(2, "--step is past the last step, which is 5")
+    expect run_command("pair.gc") == run_command("", input: "# A pair\nnew a b\nlink a -> b\n")
+    expect run_command("", input: "new a\r\nnew b\rnew c\n\rdrop z\r")
+      == refusal(1, "line 5: there's no object called z")
+  })
+}
+
 test "files and options that can't be used" with scenarios {
   with_tool(() => {
     expect run_command("x") == refusal(2, "\"x\": no such file or folder")
