@@ -43,6 +43,50 @@ test "a lone CR ends a line, even among other line endings" with scenarios {
   })
 }
 
+table Ending | text: Str {
+  lf         | "\n"
+  cr_lf      | "\r\n"
+  cr         | "\r"
+}
+
+// An @ in a line stands for the line's index, so that each `new` has a name of its own.
+table SampleLine | text: Str {
+  blank          | ""
+  comment        | "# A comment"
+  create         | "new o@  # an object"
+  say            | "say Look at C#"
+  title          | "title A title"
+  collect        | "collect"
+  maybe_refused  | "drop o0"
+}
+
+fn picture_or_refusal(source: Str) -> Text {
+  {
+    parsed = script.parse(source)
+    picture.draw(parsed, storyboard.play(parsed), 1.0)
+  } catch e {
+    "line {e.line_number}: {e.message}"
+  }
+}
+
+test "a script gives the same picture or refusal, whichever line endings it has" (
+  lines: List<(SampleLine, Ending)>,
+  last_line: SampleLine,
+) {
+  var mixed = "", plain = ""
+  for index, (line, ending) in lines {
+    text = line.text.replace("@", "{index}")
+    mixed += text
+
+    // A CR and then an LF would be one ending, so a blank line between them needs a space.
+    if mixed.ends_with("\r") and ending is :lf { mixed += " " }
+    mixed += ending.text
+    plain += "{text}\n"
+  }
+
+  expect picture_or_refusal(mixed + last_line.text) == picture_or_refusal(plain + last_line.text)
+}
+
 test "files and options that can't be used" with scenarios {
   with_tool(() => {
     expect run_command("x") == refusal(2, "\"x\": no such file or folder")
