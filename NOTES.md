@@ -5,7 +5,6 @@
 - **What happens when memory is full?** Marking and copying collect, and carry on. Counting can't, so if abandoned rings have filled its memory, it's shown as out of memory while the others go on. A script whose reachable objects alone don't fit is refused.
 - **Should `unlink a -> b -> c` work when only `a` leads to `b`?** Here links are cut from left to right, so it's refused, since `b` is unreachable after the first cut. Cutting from the right would allow it.
 - **Should `memory` have a limit?** Here it has none. With a four-line script, `memory 65536` makes a 33 MB picture, and a far larger number runs the computer out of memory, which exits with 102 at best.
-- **Should a lone CR end a line, as in files from classic Mac OS?** Here only LF and CR LF do. Such a file is read as one line, so if it starts with a comment, its picture is empty.
 - **Should text get more room?** Widths are estimated, and a full row of Russian capitals can run a letter off the page. Wider estimates would wrap other text sooner.
 
 ## Rules that must always hold
@@ -16,6 +15,7 @@
 5. The count on an object is the number of references to it, and counting frees an object just when that reaches zero.
 6. Every abandoned ring that counting keeps is pointed out, and nothing else is called one.
 7. A name that's cut short still shows both its start and its end, inside its box.
+8. A script gives the same picture, or the same refusal, whichever line endings it has.
 
 ## Other rules that a user would notice
 - Every object takes one slot, the first that's free, however many links it has.
@@ -23,6 +23,7 @@
 - A name is made of letters, digits and `_`. The letters and digits may be from any language, with their accents and vowel signs. It can't be used for a second object.
 - An object has at most one root, and at most one link to any one object. Adding one that's there, or removing one that isn't, is refused.
 - `title` and `memory` may each come once, on any line, and apply from the start.
+- LF, CR LF and a lone CR each end one line, even when one file mixes them. Line numbers count them so.
 - `#` starts a comment, except after `say` and `title`.
 - A script with a mistake writes nothing. `--out` may not be the script or an exact copy of it, even if the script is piped in.
 - During a copying pass, a link points at its object's forwarding address until the collector gets to that link. A forwarding address counts as a used slot.

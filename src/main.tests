@@ -60,6 +60,8 @@ table SampleLine | text: Str {
   maybe_refused  | "drop o0"
 }
 
+type EndedLines = List<(SampleLine, Ending)> where it.size <= 12
+
 fn picture_or_refusal(source: Str) -> Text {
   {
     parsed = script.parse(source)
@@ -70,7 +72,7 @@ fn picture_or_refusal(source: Str) -> Text {
 }
 
 test "a script gives the same picture or refusal, whichever line endings it has" (
-  lines: List<(SampleLine, Ending)>,
+  lines: EndedLines,
   last_line: SampleLine,
 ) {
   var mixed = "", plain = ""

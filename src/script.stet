@@ -24,7 +24,7 @@ const default_title = "Garbage collectors side by side"
 
 pub fn parse(source: Str) -> Script {
   var title: Text? = none, memory_size: SlotCount? = none, lines = List<Line>()
-  for index, line in source.trim_prefix("\u{feff}").lines() {
+  for index, line in with_lf_endings(source.trim_prefix("\u{feff}")).lines() {
     number = index + 1
     (command, rest) = split_command(line)
     {
@@ -49,6 +49,9 @@ pub fn parse(source: Str) -> Script {
     lines,
   }
 }
+
+// `lines` knows LF and CR LF, but not the lone CR of classic Mac OS.
+fn with_lf_endings(source: Str) -> Text { source.replace("\r\n", "\n").replace("\r", "\n") }
 
 fn room_for_all(lines: [Line]) -> SlotCount {
   max(1, lines.sum(line => line.actions.count(action => action is :create(_))))

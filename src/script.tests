@@ -27,6 +27,10 @@ test "comments, blank lines and a file from Windows" {
   expect actions("say C# marks too") == [:say("C# marks too")]
 }
 
+test "a lone CR ends the lecturer's words" {
+  expect actions("say Look at C#\rdrop a") == [:say("Look at C#"), :change(:drop("a"))]
+}
+
 test "a name is the same however its accents are encoded" {
   expect actions("new cafe\u{301} 木") == [:create("caf\u{e9}"), :create("木")]
 }
