@@ -89,6 +89,29 @@ test "a script gives the same picture or refusal, whichever line endings it has"
   expect picture_or_refusal(mixed + last_line.text) == picture_or_refusal(plain + last_line.text)
 }
 
+test "a memory of over 1000 slots is refused, and nothing is written" with scenarios {
+  with_tool(() => {
+    message = "expected a number of slots from 1 to 1000, as in: memory 8"
+    expect run_command("-o over.svg", input: "new a\nmemory 1001\n")
+      == refusal(1, "line 2: {message}")
+    expect run_command("-o slip.svg", input: "memory 99999999999\nnew a\n")
+      == refusal(1, "line 1: {message}")
+    expect read_file("over.svg") is none and read_file("slip.svg") is none
+  })
+}
+
+test "a memory of 1000 slots is drawn" with scenarios {
+  with_tool(() => {
+    expect run_command("--step 2 -o most.svg", input: "memory 1000\nnew a\n") == CommandResult {}
+    shapes = Viewer(read_file("most.svg") else "").without_animation()
+    expect shapes.filter(shape => shape.is_a("text", "figures")).map(shape => "{shape.text}") == [
+      "1 used + 999 free = 1,000 slots",
+      "1 used + 999 free = 1,000 slots",
+      "1 used + 1999 free = 2,000 slots",
+    ]
+  })
+}
+
 test "files and options that can't be used" with scenarios {
   with_tool(() => {
     expect run_command("x") == refusal(2, "\"x\": no such file or folder")
