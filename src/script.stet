@@ -23,6 +23,9 @@ type BadLine { message: Text }
 const default_title = "Garbage collectors side by side"
 
 pub fn parse(source: Str) -> Script {
+  // No number in a script can ask for a huge memory. Only its objects can.
+  claim if succeeds { result.memory_size <= max(1000, room_for_all(result.lines)) }
+
   var title: Text? = none, memory_size: SlotCount? = none, lines = List<Line>()
   for index, line in with_lf_endings(source.trim_prefix("\u{feff}")).lines() {
     number = index + 1

@@ -84,3 +84,21 @@ test "a size that isn't a count of slots is refused" {
   size = each("", "0", "-1", "2.5", "many", "99999999999999999999")
   expect mistake("memory {size}") == "1: expected a number of slots from 1 up, as in: memory 8"
 }
+
+type Digit = Int where 0 <= it <= 9
+
+test "a memory line takes just 1 to 1000, however many digits it has" (digits: List<Digit>) {
+  size = digits.map(digit => "{digit}").join("")
+  significant = size[size.skip(0, "0")..]
+  if 1 <= significant.size <= 3 or significant == "1000" {
+    expect "{parse("new a\nmemory {size}").memory_size}" == significant
+  } else {
+    expect mistake("new a\nmemory {size}")
+      == "2: expected a number of slots from 1 to 1000, as in: memory 8"
+  }
+}
+
+test "with no memory line, there's no limit" {
+  names = List.filled_by(1001, at => "o{at}")
+  expect parse("new {names.join(" ")}").memory_size == 1001
+}
