@@ -4,7 +4,6 @@
 - **Is the copying collector's fresh area part of the memory, or extra?** Here it's extra. With `memory 8`, each method has room for 8 objects, and copying has two areas of 8, so its used and free slots add up to 16.
 - **What happens when memory is full?** Marking and copying collect, and carry on. Counting can't, so if abandoned rings have filled its memory, it's shown as out of memory while the others go on. A script whose reachable objects alone don't fit is refused.
 - **Should `unlink a -> b -> c` work when only `a` leads to `b`?** Here links are cut from left to right, so it's refused, since `b` is unreachable after the first cut. Cutting from the right would allow it.
-- **Should `memory` have a limit?** Here it has none. With a four-line script, `memory 65536` makes a 33 MB picture, and a far larger number runs the computer out of memory, which exits with 102 at best.
 - **Should text get more room?** Widths are estimated, and a full row of Russian capitals can run a letter off the page. Wider estimates would wrap other text sooner.
 
 ## Rules that must always hold
@@ -32,4 +31,4 @@
 - A cut never parts a letter from its accents or vowel signs, which are what Unicode calls marks. A first or last letter that's wider than its half takes room from the other side, and if those two alone don't fit, they're squeezed.
 - A queue that's too long ends with a count of the rest.
 - A viewer that can't animate shows the last step.
-- Scripts have no size limit. Time and memory grow with the number of slots and links, times the steps.
+- Only a `memory` line's number has a limit. A script may have any number of lines and objects. Time and memory grow with the number of slots and links, times the steps.

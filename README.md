@@ -29,7 +29,7 @@ With no file it reads standard input, and with no `-o` it prints. It exits with 
 | `collect` | Runs a marking pass and a copying pass. So does a `new` when the memory is full. |
 | `say WORDS` | Shows these words above the panels, until the next `say`. |
 | `title WORDS` | Names the picture. |
-| `memory 8` | Sets the number of slots. Copying gets two areas of this size. Without it, there's a slot for every object in the script. About 7 suit a 16:9 slide. |
+| `memory 8` | Sets the number of slots, from 1 to 1000. Copying gets two areas of this size. Without it, there's a slot for every object in the script, however many. About 7 suit a 16:9 slide. |
 
 A name that's too long for its box or its place in a queue shrinks, and then loses its middle, as in `list…de_1`. So long names that differ only in the middle may still look alike. Captions have the whole name.
 
@@ -47,7 +47,9 @@ These hold of the collectors, for every memory:
 - No method changes the number of slots, and each step's used and free figures add up to the slots in that step. That each figure is right, and that a step has all of the memory's slots, is only tested.
 - All three collectors finish, and so does the search for rings. Given a change that their memory allows, the collectors never panic, short of a count of 2^63 or the computer's own memory running out.
 
-The proofs speak of slots, and of the memory before and after a change or a pass. They stop short of the script, of the steps in between and of the picture. They don't rule out a panic in the search for rings, or in the code that shows a collector's steps.
+Of a script, one thing is proved: it's never read as having over 1000 slots, unless it makes that many objects. That every size from 1 to 1000 is taken, and any other refused, is only tested.
+
+The other proofs speak of slots, and of the memory before and after a change or a pass. They stop short of the script, of the steps in between and of the picture. They don't rule out a panic in the search for rings, or in the code that shows a collector's steps.
 
 ## What's checked as it runs
 

@@ -18,15 +18,20 @@ pub type Change =
 
 pub data Mistake { line_number: Int, message: Text }
 
+// What a `memory` line may ask for. Without one, there's no limit.
+type StatedCount = Size where 1 <= it <= 1000
+
 type BadLine { message: Text }
 
 const default_title = "Garbage collectors side by side"
 
 pub fn parse(source: Str) -> Script {
   // No number in a script can ask for a huge memory. Only its objects can.
-  claim if succeeds { result.memory_size <= max(1000, room_for_all(result.lines)) }
+  claim if succeeds and result.memory_size > 1000 {
+    result.memory_size == result.lines.sum(line => line.actions.count(each => each is :create(_)))
+  }
 
-  var title: Text? = none, memory_size: SlotCount? = none, lines = List<Line>()
+  var title: Text? = none, memory_size: StatedCount? = none, lines = List<Line>()
   for index, line in with_lf_endings(source.trim_prefix("\u{feff}")).lines() {
     number = index + 1
     (command, rest) = split_command(line)
@@ -91,9 +96,12 @@ fn parse_words(command: Str, rest: Str) -> Text {
   rest
 }
 
-fn parse_slot_count(text: Str) -> SlotCount {
-  if text.parse_digits(10) is some(number) and SlotCount.of(number) is some(count) { return count }
-  fail BadLine { message: "expected a number of slots from 1 up, as in: memory 8" }
+fn parse_slot_count(text: Str) -> StatedCount {
+  if text.parse_digits(10) is some(number) and StatedCount.of(number) is some(count) {
+    return count
+  }
+
+  fail BadLine { message: "expected a number of slots from 1 to 1000, as in: memory 8" }
 }
 
 fn parse_names(command: Str, rest: Str) -> List<Text> {

@@ -82,7 +82,7 @@ test "a broken chain is refused" {
 
 test "a size that isn't a count of slots is refused" {
   size = each("", "0", "-1", "2.5", "many", "99999999999999999999")
-  expect mistake("memory {size}") == "1: expected a number of slots from 1 up, as in: memory 8"
+  expect mistake("memory {size}") == "1: expected a number of slots from 1 to 1000, as in: memory 8"
 }
 
 type Digit = Int where 0 <= it <= 9
