@@ -64,6 +64,25 @@ test "a long narration pushes the panels down by whole rows" {
   expect tops[1] == tops[0] + narration_pitch
 }
 
+// In thousandths of the font's size. Each row has its widest letter's width in Liberation Sans.
+table measured_width(letter: Char) -> Int {
+  ' '               => 278
+  'К' or 'Т'        => 611
+  'Д' or 'Е' or 'Ё' or 'Л' or 'Р' or 'У' or 'Х' => 677
+  'И' or 'Й' or 'Н' => 722
+  'О' or 'М'        => 833
+  else              => 938
+}
+
+test "a narration in Russian capitals wraps inside the page" {
+  words = List.filled(5, "ШИРОКИЕ ЖЁЛТЫЕ ЩУКИ ЖДУТ ШУМНЫХ МЫШЕЙ").join(" ")
+  page = Viewer(svg_of("say {words}\nnew a")).steps()[1]
+  expect audience.narration(page) == words
+  for row in page.filter(shape => shape.is_a("text", "narration")) {
+    expect row.x + 21 * row.text.char_list().sum(measured_width) / 1000 <= 1600
+  }
+}
+
 // Shapes that overlap may be drawn in another order in a still.
 fn unordered(shapes: [Shape]) -> Set<Shape> { Set.of(shapes) }
 
