@@ -16,6 +16,25 @@ test "wrapping loses no letter, and no row is too wide" (lengths: List<Length>) 
   expect wrapped.all(row => font.width(row) <= 200)
 }
 
+test "beyond ASCII, every capital gets at least the room of a W, and nothing else gets more room" {
+  font = Font.prose(100)
+  ranges = ["Uppercase", "Lt"].flat_map(property => {
+    unicode.property_ranges(property) else panic("there's no such property")
+  })
+
+  var capitals = Set<Int>()
+  for range in ranges.chunks(2) {
+    for code in range[0]..=range[1] { capitals.add(code) }
+  }
+
+  for code in 0x80..0x20000 {
+    letter = Char.of(u32(code)) else continue
+    usual = 66 * unicode.char_width(letter)
+    expect font.width("{letter}")
+      == if capitals.has(code) { max(usual, font.width("W")) } else { usual }
+  }
+}
+
 test "a long name shrinks before it's cut" {
   expect name("tree", 0, 0, 18, 62).text().ends_with("font-size='18'>tree</text>")
   expect name("left_leaf", 0, 0, 18, 62).text().ends_with("font-size='11'>left_leaf</text>")

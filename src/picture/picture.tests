@@ -83,6 +83,39 @@ test "a narration in Russian capitals wraps inside the page" {
   }
 }
 
+// The rows of the title, the narration, the captions and the warning, once a ring is abandoned.
+fn rows_of_prose(letter: Str, lengths: [WordLength]) -> List<Text> {
+  words = lengths.map(length => letter.repeat(length)).join(" ")
+  name = letter.repeat(lengths[0])
+  parsed =
+    script.parse("title {words}\nsay {words}\nnew {name}\nlink {name} -> {name}\ndrop {name}")
+  Viewer(draw_still(parsed, storyboard.play(parsed), 4))
+    .without_animation()
+    .filter(
+      shape => shape.classes.any(class => class is "title" | "narration" | "caption" | "warning")
+    )
+    .map(shape => "{shape.text}")
+}
+
+type WordLength = Int where 1 <= it <= 40
+type WordLengths = List<WordLength> where 1 <= it.size <= 12
+
+table Capital | text: Str {
+  cyrillic    | "Ж"
+  greek       | "Ω"
+  armenian    | "Ա"
+  accented    | "Ŵ"
+  ligature    | "Æ"
+}
+
+test "all of the page's prose wraps other capitals where it would wrap a W" (
+  capital: Capital,
+  lengths: WordLengths,
+) {
+  expect rows_of_prose(capital.text, lengths).map(row => row.replace(capital.text, "W"))
+    == rows_of_prose("W", lengths)
+}
+
 // Shapes that overlap may be drawn in another order in a still.
 fn unordered(shapes: [Shape]) -> Set<Shape> { Set.of(shapes) }
 
