@@ -4,7 +4,6 @@
 - **Is the copying collector's fresh area part of the memory, or extra?** Here it's extra. With `memory 8`, each method has room for 8 objects, and copying has two areas of 8, so its used and free slots add up to 16.
 - **What happens when memory is full?** Marking and copying collect, and carry on. Counting can't, so if abandoned rings have filled its memory, it's shown as out of memory while the others go on. A script whose reachable objects alone don't fit is refused.
 - **Should `unlink a -> b -> c` work when only `a` leads to `b`?** Here links are cut from left to right, so it's refused, since `b` is unreachable after the first cut. Cutting from the right would allow it.
-- **Should text get more room?** Widths are estimated, and a full row of Russian capitals can run a letter off the page. Wider estimates would wrap other text sooner.
 
 ## Rules that must always hold
 1. No reachable object is ever freed.
@@ -29,6 +28,7 @@
 - Steps that only build objects up are brisk, and the rest wait for their captions to be read, with or without spaces between the words. `--speed` is from 0.01 to 100.
 - A name is cut to 9 columns in a queue, 11 in a box with a count or a tick, and 16 in any other box. Beside the `…`, half go to its start and half to its end, and an odd one goes to the end.
 - A cut never parts a letter from its accents or vowel signs, which are what Unicode calls marks. A first or last letter that's wider than its half takes room from the other side, and if those two alone don't fit, they're squeezed.
+- In titles, narration and captions, a capital outside A to Z gets at least the room of a `W`. An A to Z with its accent typed as a separate mark is as wide as the bare letter.
 - A queue that's too long ends with a count of the rest.
 - A viewer that can't animate shows the last step.
 - Only a `memory` line's number has a limit. A script may have any number of lines and objects. Time and memory grow with the number of slots and links, times the steps.

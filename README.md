@@ -33,6 +33,8 @@ With no file it reads standard input, and with no `-o` it prints. It exits with 
 
 A name that's too long for its box or its place in a queue shrinks, and then loses its middle, as in `list…de_1`. So long names that differ only in the middle may still look alike. Captions have the whole name.
 
+Titles, narration and captions wrap by estimated widths, since the viewer chooses the font. An unusually wide font can still overrun the page or a panel, and so can a row that's mostly letters wider than a `W`, such as `Ю`.
+
 ## What's proved
 
 These hold of the collectors, for every memory:
@@ -60,7 +62,7 @@ The program panics, and writes no picture, if a collector is given a change that
 - **Keeping the script.** `--out` is tried against a script that comes by name, by link, by redirection and by pipe.
 - **From script to frames.** Reading a script and refusing a bad one are tested by examples, and line endings by random mixes of them. Random scripts of 40 lines and up to 8 slots are compared, step by step, with an independent model and a plain version of each method. That covers the rules in the middle of a pass and after one that a full memory starts. It also covers each object's slot, the work queues, the totals, the names and numbers in the captions, which ring the warning puts each name in, and which steps are brisk.
 - **From frames to picture.** The tests play the finished SVG, for random scripts and the examples, and read each panel as the audience would: boxes by their slots, arrows by their ends and colors by the legend. At each step it has to show all of its method's frame, and no more.
-- **Fitting text.** Random names in several kinds of writing have to stay whole, or keep their start and their end in whole letters, within their room.
+- **Fitting text.** Random names in several kinds of writing have to stay whole, or keep their start and their end in whole letters, within their room. Every capital outside A to Z has to get the room of a `W`.
 
 Fades and glides are tested on single shapes, and whole pictures only once they're at rest. Text widths are estimated. Nothing tests whether shapes overlap, and the look was checked by eye in Chromium alone.
 

@@ -10,14 +10,22 @@ const smallest_size = 10
 
 // In hundredths of the font's size.
 const code_width = 61
+const w_width = 92
 
 table prose_width(letter: Char) -> Int {
   ' ' or 'i' or 'j' or 'l' or 'f' or 't' or '.' or ',' or ':' or ';' or '\'' or '!' => 30
   'r'                                    => 38
-  'm' or 'w' or 'M' or 'W' or '@' or '%' => 92
+  'm' or 'w' or 'M' or 'W' or '@' or '%' => w_width
   'A'..='Z'                              => 74
   ' '..='~'                              => 57
-  else                                   => 66 * unicode.char_width(letter)
+  else                                   => width_beyond_ascii(letter)
+}
+
+// No estimate suits every font, so any capital is taken to be at least as wide as a W.
+fn width_beyond_ascii(letter: Char) -> Int {
+  usual = 66 * unicode.char_width(letter)
+  is_capital = unicode.is_upper(letter) or unicode.category(letter) is :titlecase_letter
+  if is_capital { max(usual, w_width) } else { usual }
 }
 
 pub fn Font.width(self, text: Str) -> Int {
