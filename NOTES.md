@@ -1,10 +1,5 @@
 # Notes
 
-## Open questions about the spec
-- **Is the copying collector's fresh area part of the memory, or extra?** Here it's extra. With `memory 8`, each method has room for 8 objects, and copying has two areas of 8, so its used and free slots add up to 16.
-- **What happens when memory is full?** Marking and copying collect, and carry on. Counting can't, so if abandoned rings have filled its memory, it's shown as out of memory while the others go on. A script whose reachable objects alone don't fit is refused.
-- **Should `unlink a -> b -> c` work when only `a` leads to `b`?** Here links are cut from left to right, so it's refused, since `b` is unreachable after the first cut. Cutting from the right would allow it.
-
 ## Rules that must always hold
 1. No reachable object is ever freed.
 2. Moving an object preserves every link to it.
@@ -17,6 +12,8 @@
 
 ## Other rules that a user would notice
 - Every object takes one slot, the first that's free, however many links it has.
+- Copying has two areas of the stated size. With `memory 8`, each method has room for 8 objects, and copying's used and free slots add up to 16.
+- When memory is full, marking and copying collect, and carry on. If abandoned rings have filled counting's memory, it's shown as out of memory while the other two go on. A script whose reachable objects alone don't fit is refused.
 - A script can't name an object that's unreachable by then, since no real program could.
 - A name is made of letters, digits and `_`. The letters and digits may be from any language, with their accents and vowel signs. It can't be used for a second object.
 - An object has at most one root, and at most one link to any one object. Adding one that's there, or removing one that isn't, is refused.

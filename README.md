@@ -23,13 +23,15 @@ With no file it reads standard input, and with no `-o` it prints. It exits with 
 |-|-|
 | `new a b` | Makes objects, each held by a root: a reference from the program itself. |
 | `link a -> b -> c` | Links a to b, and b to c. |
-| `unlink a -> b` | Cuts links. |
+| `unlink a -> b` | Cuts links, from left to right. |
 | `drop a b` | Drops the roots that hold these objects. |
 | `hold a b` | Gives reachable objects a root again. |
 | `collect` | Runs a marking pass and a copying pass. So does a `new` when the memory is full. |
 | `say WORDS` | Shows these words above the panels, until the next `say`. |
 | `title WORDS` | Names the picture. |
 | `memory 8` | Sets the number of slots, from 1 to 1000. Copying gets two areas of this size. Without it, there's a slot for every object in the script, however many. About 7 suit a 16:9 slide. |
+
+`unlink a -> b -> c` is refused if one cut leaves the next one's objects unreachable, as it does when only a leads to b. Cutting the far link first, on its own line, works: `unlink b -> c`, and then `unlink a -> b`.
 
 A name that's too long for its box or its place in a queue shrinks, and then loses its middle, as in `list…de_1`. So long names that differ only in the middle may still look alike. Captions have the whole name.
 

@@ -112,6 +112,16 @@ test "a memory of 1000 slots is drawn" with scenarios {
   })
 }
 
+test "a chain is cut from left to right, so its far link may have to go first" with scenarios {
+  with_tool(() => {
+    chain = "new a b c\nlink a -> b -> c\ndrop b c\n"
+    expect run_command("", input: chain + "unlink a -> b -> c\n")
+      == refusal(1, "line 4: b is unreachable by now, so the program can't use it")
+    expect run_command("", input: chain + "unlink b -> c\nunlink a -> b\n").exit_code == 0
+    expect run_command("", input: chain + "hold b\nunlink a -> b -> c\n").exit_code == 0
+  })
+}
+
 test "files and options that can't be used" with scenarios {
   with_tool(() => {
     expect run_command("x") == refusal(2, "\"x\": no such file or folder")
