@@ -1,6 +1,8 @@
 # Notes
 
 ## Rules that must always hold
+These cover objects of any size.
+
 1. No reachable object is ever freed.
 2. Moving an object preserves every link to it.
 3. After a full marking or copying pass, exactly the reachable objects remain.
@@ -9,11 +11,18 @@
 6. Every abandoned ring that counting keeps is pointed out, and nothing else is called one.
 7. A name that's cut short still shows both its start and its end, inside its box.
 8. A script gives the same picture, or the same refusal, whichever line endings it has.
+9. Every object lies whole in consecutive slots of one area, and no two share a slot.
+10. A method runs out of memory only when no free run fits the object, and copying never does.
+11. A script without sizes gives the same picture as it did before objects had sizes.
 
 ## Other rules that a user would notice
-- Every object takes one slot, the first that's free, however many links it has.
-- Copying has two areas of the stated size. With `memory 8`, each method has room for 8 objects, and copying's used and free slots add up to 16.
-- When memory is full, marking and copying collect, and carry on. If abandoned rings have filled counting's memory, it's shown as out of memory while the other two go on. A script whose reachable objects alone don't fit is refused.
+- An object takes as many slots as its size, however many links it has. They're the start of the first free run that's long enough, and the first of them is its address. Freeing it frees them all in one step.
+- A size is 1 to 8, in digits, with no space beside its colon. As in a `memory` line, it may start with zeros. Anything else after the colon, a size with no name, and a size on a command other than `new` are each refused with `1 to 8`.
+- Copying has two areas of the stated size. With `memory 8`, each method has 8 slots for objects, and copying's used and free slots add up to 16.
+- Copying packs the survivors without gaps, in the order that it meets them.
+- Marking and copying each run a pass for a new object only if they have no run that fits it. If marking still has none, it's shown as out of memory in the step that would have made the object. Counting is shown so at once. A stopped method plays no more of the script, and the others go on.
+- A stopped method that had enough free slots blames fragmentation, even if it also keeps garbage, and gives the slots needed, the slots free and the longest free run. Otherwise it blames garbage.
+- A script is refused with `no room` if its reachable objects and a new one together exceed the memory.
 - A script can't name an object that's unreachable by then, since no real program could.
 - A name is made of letters, digits and `_`. The letters and digits may be from any language, with their accents and vowel signs. It can't be used for a second object.
 - An object has at most one root, and at most one link to any one object. Adding one that's there, or removing one that isn't, is refused.
@@ -21,7 +30,11 @@
 - LF, CR LF and a lone CR each end one line, even when one file mixes them. Line numbers count them so.
 - `#` starts a comment, except after `say` and `title`.
 - A script with a mistake writes nothing. `--out` may not be the script or an exact copy of it, even if the script is piped in.
-- During a copying pass, a link points at its object's forwarding address until the collector gets to that link. A forwarding address counts as a used slot.
+- During a copying pass, a link points at its object's forwarding address until the collector gets to that link. A forwarding address uses all of its object's old slots until the pass ends.
+- An object is one box across all its slots, and so are its forwarding address and its just-freed outline. Its name and its arrows are at its first slot. A caption that places or moves a larger object gives its first and last slots.
+- Used, free and the meter's bar count slots. Freed, moved and garbage kept count objects.
+- If any object in the script is larger than one slot, each meter gives its longest free run at every step. Copying's is within the area in use, or the fresh one during a pass.
+- `--map` gives each method's memory at the script's end, or when it stopped. It ignores `--speed`, and can't be used with `--step`.
 - Steps that only build objects up are brisk, and the rest wait for their captions to be read, with or without spaces between the words. `--speed` is from 0.01 to 100.
 - A name is cut to 9 columns in a queue, 11 in a box with a count or a tick, and 16 in any other box. Beside the `…`, half go to its start and half to its end, and an odd one goes to the end.
 - A cut never parts a letter from its accents or vowel signs, which are what Unicode calls marks. A first or last letter that's wider than its half takes room from the other side, and if those two alone don't fit, they're squeezed.
