@@ -1,3 +1,5 @@
+import codec
+import sha256
 import ../frame { Frame, Occupant }
 import ../model { SmallMemory, Style }
 import ./audience { Audience, Panel }
@@ -254,6 +256,17 @@ test "so do the panels of the examples" {
 
 test "so do panels whose queues are too long to show" {
   check_panels("new a b c d e f g h i j\ncollect")
+}
+
+// The start of each picture's SHA-256, from the last build in which every object took one slot.
+test "a script without sizes gives the same picture as it always has" {
+  (name, digest) = each(
+    ("out-of-memory.gc", "bd484a443ae12dcc"),
+    ("ring.gc", "764b80834064d0db"),
+    ("sharing.gc", "104087c4eef9ca81"),
+  )
+  (_, source) = examples.first_where(example => example.0 == name) else panic("it's missing")
+  expect codec.hex(sha256.sha256(svg_of(source.utf8_lossy()))).starts_with(digest)
 }
 
 type StemLength = Int where 1 <= it <= 24
