@@ -1,5 +1,5 @@
 // Cheney's copying collector: move what's reachable to a fresh area, and abandon the old one.
-import ./memory { Memory, Object, is_used, links_of }
+import ./memory { Memory, Object, is_address, links_of }
 import ./reach { is_reachable }
 
 // A root or a link that pointed at `from` in the old area now points at `to` in the fresh one.
@@ -46,7 +46,7 @@ pub fn collect(memory: Memory, watch: fn(Step, Pass)) -> Copied {
   claim follows(result.forwarding, memory.roots, result.memory.roots)
   claim every slot, forward in result.forwarding {
     if forward is some(to) {
-      is_used(result.memory.slots, to)
+      is_address(result.memory.slots, to)
         and result.memory.slots[to]?.name == memory.slots[slot]?.name
         and follows(
           result.forwarding,
@@ -153,7 +153,7 @@ spec fn is_consistent(moves: Moves, memory: Memory) -> Bool {
   moves.forwarding.size == memory.slots.size
     and moves.origins.size == moves.forwarding.count(to => to is not none)
     and (every to, from in moves.origins {
-      is_used(memory.slots, from) and is_reachable(memory, from) and moves.forwarding[from] == to
+      is_address(memory.slots, from) and is_reachable(memory, from) and moves.forwarding[from] == to
     })
     and every from, forward in moves.forwarding {
       if forward is some(to) { to < moves.origins.size and moves.origins[to] == from }
@@ -169,7 +169,7 @@ spec fn extends(later: Moves, earlier: Moves) -> Bool {
 
 spec fn has_true_copies(moves: Moves, scanned: [Object], memory: Memory) -> Bool {
   scanned.size <= moves.origins.size and every slot, object in scanned {
-    is_used(memory.slots, moves.origins[slot])
+    is_address(memory.slots, moves.origins[slot])
       and memory.slots[moves.origins[slot]]?.name == object.name
       and follows(moves.forwarding, links_of(memory.slots, moves.origins[slot]), object.links)
   }

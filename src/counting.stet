@@ -2,7 +2,7 @@
 part proofs/counting
 
 import ./leaks { is_in_abandoned_ring, is_leaked, link_table }
-import ./memory { Change, Memory, Object, is_used, links_after, links_of, roots_after }
+import ./memory { Change, Memory, Object, is_address, links_after, links_of, roots_after }
 import ./paths { has_link, leads_to }
 import ./reach { is_reachable }
 
@@ -15,7 +15,7 @@ pub type Counted { pub readonly memory: Memory, pub readonly counts: List<Int> }
   claim counts_are_right(@memory, @counts)
   // Whatever nothing refers to has been freed.
   claim every slot, count in @counts {
-    if is_used(@memory.slots, slot) { count > 0 }
+    if is_address(@memory.slots, slot) { count > 0 }
   }
 
 pub spec fn counts_are_right(memory: Memory, counts: [Int]) -> Bool {
@@ -96,7 +96,7 @@ pub spec fn keeps_reachable(before: Memory, after: Memory) -> Bool {
 
 pub spec fn keeps_just_leaks(before: Memory, after: Memory) -> Bool {
   every slot in 0..before.slots.size {
-    is_reachable(before, slot) or is_used(after.slots, slot) == is_leaked(before, slot)
+    is_reachable(before, slot) or is_address(after.slots, slot) == is_leaked(before, slot)
   }
 }
 
@@ -104,7 +104,7 @@ fn Cascade.new(memory: Memory, counts: [Int], change: Change) -> Cascade {
   require memory.allows(change)
   proved require counts_are_right(memory, counts)
   proved require every slot, count in counts {
-    if is_used(memory.slots, slot) { count > 0 }
+    if is_address(memory.slots, slot) { count > 0 }
   }
 
   claim result.memory == memory.after(change) and is_sound(result)
@@ -128,7 +128,7 @@ fn Cascade.drain(edit self, watch: fn(Step, Cascade)) {
     decreases objects_in(@memory)
     invariant only_frees(old @memory, @memory)
     invariant every slot in 0..@memory.slots.size {
-      if is_leaked(old @memory, slot) { is_used(@memory.slots, slot) }
+      if is_leaked(old @memory, slot) { is_address(@memory.slots, slot) }
     }
 
     step = @free_next()
@@ -144,7 +144,7 @@ fn Cascade.free_next(edit self) -> Step {
   claim is_sound(self) and only_frees(old @memory, @memory)
   claim objects_in(@memory) == objects_in(old @memory) - 1
   claim every from in 0..@memory.slots.size {
-    every target in links_of((old @memory).slots, from) { is_used(@memory.slots, target) }
+    every target in links_of((old @memory).slots, from) { is_address(@memory.slots, target) }
   }
 
   slot = @queue.remove(0)
@@ -157,7 +157,7 @@ fn Cascade.free_next(edit self) -> Step {
 
 // Takes one off the count of each target, and queues those that reach zero.
 fn Cascade.release(edit self, targets: [Size]) {
-  proved require every target in targets { is_used(@memory.slots, target) }
+  proved require every target in targets { is_address(@memory.slots, target) }
   proved require @counts.size == @memory.slots.size and queues_the_zeros(self)
   proved require every slot, count in @counts { count >= targets.count_of(slot) }
   claim @memory == old @memory and @counts.size == old @counts.size and queues_the_zeros(self)
@@ -179,9 +179,9 @@ spec fn is_sound(cascade: Cascade) -> Bool {
 
 // The queue has each object whose count is zero, just once, and nothing else.
 spec fn queues_the_zeros(cascade: Cascade) -> Bool {
-  (every slot in cascade.queue { is_used(cascade.memory.slots, slot) })
+  (every slot in cascade.queue { is_address(cascade.memory.slots, slot) })
     and every slot, count in cascade.counts {
-      cascade.queue.count_of(slot) == Int(count == 0 and is_used(cascade.memory.slots, slot))
+      cascade.queue.count_of(slot) == Int(count == 0 and is_address(cascade.memory.slots, slot))
     }
 }
 

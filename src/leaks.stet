@@ -2,7 +2,7 @@
 part proofs/leaks
 
 import ./marking
-import ./memory { Memory, is_used, links_of }
+import ./memory { Memory, is_address, links_of }
 import ./paths { is_followed, leads_to, stays_in_range }
 import ./reach { is_reachable }
 import ./rings { is_ring, splits_no_ring }
@@ -78,7 +78,7 @@ fn garbage_in(memory: Memory) -> Set<Size> {
   for slot in 0..memory.slots.size {
     invariant every other: Size {
       garbage.has(other)
-        == (other < slot and is_used(memory.slots, other) and not is_reachable(memory, other))
+        == (other < slot and is_address(memory.slots, other) and not is_reachable(memory, other))
     }
 
     if memory.has_object(slot) and not swept.has_object(slot) { garbage.add(slot) }
@@ -89,6 +89,6 @@ fn garbage_in(memory: Memory) -> Set<Size> {
 
 spec fn is_the_garbage(memory: Memory, slots: Set<Size>) -> Bool {
   every slot: Size {
-    slots.has(slot) == (is_used(memory.slots, slot) and not is_reachable(memory, slot))
+    slots.has(slot) == (is_address(memory.slots, slot) and not is_reachable(memory, slot))
   }
 }

@@ -1,5 +1,5 @@
 // Mark and sweep: mark all that the roots lead to, and then free the rest where it lies.
-import ./memory { Memory, Object, is_used, links_of }
+import ./memory { Memory, Object, is_address, links_of }
 import ./reach { is_reachable }
 
 pub type Step = started | marked_roots | scanned(slot: Size, newly_queued: Int) | swept(slot: Size)
@@ -53,7 +53,7 @@ fn Pass.mark_reachable(edit self, memory: Memory, watch: fn(Step, Pass)) {
 
   while not @queue.is_empty() {
     decreases work_left(self)
-    invariant every slot in @queue { is_used(memory.slots, slot) and @is_marked[slot] }
+    invariant every slot in @queue { is_address(memory.slots, slot) and @is_marked[slot] }
     invariant every slot, is_marked in @is_marked {
       if is_marked { is_reachable(memory, slot) }
     }

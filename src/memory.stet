@@ -7,7 +7,7 @@ pub data Object { name: Text, links: List<Size> = [] }
 pub type Memory { pub readonly slots: List<Object?>, pub readonly roots: List<Size> }
   claim nothing_dangles(@slots, @roots)
 
-pub spec fn is_used(slots: [Object?], slot: Int) -> Bool {
+pub spec fn is_address(slots: [Object?], slot: Int) -> Bool {
   0 <= slot < slots.size and slots[slot] is not none
 }
 
@@ -17,8 +17,8 @@ pub spec fn links_of(slots: [Object?], slot: Int) -> [Size] {
 
 // No root and no link points at a free slot.
 pub spec fn nothing_dangles(slots: [Object?], roots: [Size]) -> Bool {
-  (every root in roots { is_used(slots, root) }) and every slot in 0..slots.size {
-    every target in links_of(slots, slot) { is_used(slots, target) }
+  (every root in roots { is_address(slots, root) }) and every slot in 0..slots.size {
+    every target in links_of(slots, slot) { is_address(slots, target) }
   }
 }
 

@@ -1,5 +1,5 @@
 // What "reachable" means in the collectors' claims. None of this runs.
-import ./memory { Memory, is_used, links_of }
+import ./memory { Memory, is_address, links_of }
 
 pub spec data Distance { links: Int }
 

@@ -5,7 +5,7 @@ part of counting
 proof fn leaks_hold_each_other(memory: Memory) {
   claim every slot in 0..memory.slots.size {
     if is_leaked(memory, slot) {
-      is_used(memory.slots, slot) and any from in 0..memory.slots.size {
+      is_address(memory.slots, slot) and any from in 0..memory.slots.size {
         is_leaked(memory, from) and has_link(link_table(memory), from, slot)
       }
     }
@@ -31,9 +31,9 @@ proof fn leaks_hold_each_other(memory: Memory) {
 // Each object that's left has a root, or a link from another that's left.
 spec fn is_all_referred_to(before: Memory, after: Memory) -> Bool {
   every slot in 0..before.slots.size {
-    if is_used(after.slots, slot) {
+    if is_address(after.slots, slot) {
       before.roots.has(slot) or any from in 0..before.slots.size {
-        is_used(after.slots, from) and has_link(link_table(before), from, slot)
+        is_address(after.slots, from) and has_link(link_table(before), from, slot)
       }
     }
   }
@@ -42,9 +42,11 @@ spec fn is_all_referred_to(before: Memory, after: Memory) -> Bool {
 proof fn only_leaks_remain(before: Memory, after: Cascade) {
   require only_frees(before, after.memory) and is_sound(after) and after.queue.is_empty()
   claim every slot in 0..before.slots.size {
-    if is_used(after.memory.slots, slot) { is_reachable(before, slot) or is_leaked(before, slot) }
+    if is_address(after.memory.slots, slot) {
+      is_reachable(before, slot) or is_leaked(before, slot)
+    }
   } by {
-    if is_used(after.memory.slots, slot) { trace_back(before, after.memory, slot) }
+    if is_address(after.memory.slots, slot) { trace_back(before, after.memory, slot) }
   }
 }
 
@@ -52,14 +54,14 @@ proof fn only_leaks_remain(before: Memory, after: Cascade) {
 proof fn trace_back(before: Memory, after: Memory, slot: Int) {
   require is_all_referred_to(before, after)
     and 0 <= slot < before.slots.size
-    and is_used(after.slots, slot)
+    and is_address(after.slots, slot)
   decreases paths.ancestor_count(link_table(before), slot)
   claim is_reachable(before, slot) or is_leaked(before, slot)
 
   spec links = link_table(before)
   paths.all_paths_join(links)
   spec holder = range_list(0, links.size)
-    .first_where(from => is_used(after.slots, from) and has_link(links, from, slot))
+    .first_where(from => is_address(after.slots, from) and has_link(links, from, slot))
   if holder is some(from) {
     if not leads_to(links, from, from) {
       // This is why the recursion ends.

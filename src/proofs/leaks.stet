@@ -6,15 +6,15 @@ proof fn paths_from(memory: Memory, from: Int) {
   require 0 <= from < memory.slots.size
   claim every to in 0..memory.slots.size {
     if leads_to(link_table(memory), from, to) {
-      is_used(memory.slots, from)
-        and is_used(memory.slots, to)
+      is_address(memory.slots, from)
+        and is_address(memory.slots, to)
         and (is_reachable(memory, to) or not is_reachable(memory, from))
     }
   }
 
   spec chosen = range_list(0, memory.slots.size).map(
-    to => is_used(memory.slots, from)
-      and is_used(memory.slots, to)
+    to => is_address(memory.slots, from)
+      and is_address(memory.slots, to)
       and (is_reachable(memory, to) or not is_reachable(memory, from))
   )
   prove every via in 0..memory.slots.size {
