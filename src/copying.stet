@@ -119,7 +119,7 @@ fn Pass.scan_next(edit self, memory: Memory, watch: fn(Step, Pass)) {
     watch(:link(redirect), self)
   }
 
-  @scanned.push(Object { name: object.name, links: replace(edit @links, []) })
+  @scanned.push(Object { ..object, links: replace(edit @links, []) })
   watch(:scanned, self)
 }
 

@@ -2,7 +2,10 @@
 part proofs/counting
 
 import ./leaks { is_in_abandoned_ring, is_leaked, link_table }
-import ./memory { Change, Memory, Object, is_address, links_after, links_of, roots_after }
+import ./memory {
+  Change, Memory, Object, ObjectSize, is_address, is_free_run, links_after, links_of, roots_after,
+  size_at,
+}
 import ./paths { has_link, leads_to }
 import ./reach { is_reachable }
 
@@ -40,15 +43,16 @@ pub fn Counted.new(size: Size) -> Counted {
   Counted { memory: Memory(size), counts: List.filled(size, 0) }
 }
 
-pub fn Counted.create(edit self, name: Str) -> Size {
-  require not @memory.is_full()
+pub fn Counted.create(edit self, name: Str, size: ObjectSize) -> Size {
+  require @memory.has_room(size)
   claim terminates
   claim never panics
-  claim result < @counts.size and (old @memory).slots[result] is none
-  claim @memory.slots == (old @memory).slots.with_item_at(result, Object { name })
+  claim is_free_run((old @memory).slots, result, size)
+  claim every earlier in 0..result { not is_free_run((old @memory).slots, earlier, size) }
+  claim @memory.slots == (old @memory).slots.with_item_at(result, Object { name, size })
   claim @memory.roots == (old @memory).roots + [result]
 
-  slot = @memory.create(name)
+  slot = @memory.create(name, size)
   @counts[slot] += 1
   slot
 }
@@ -67,6 +71,7 @@ pub fn Counted.apply(edit self, change: Change, watch: fn(Step, Cascade)) {
   claim every slot, content in @memory.slots {
     if content is some(object) {
       object.name == (old @memory).slots[slot]?.name
+        and object.size == size_at((old @memory).slots, slot)
         and object.links == links_after(old @memory, change, slot)
     }
   }

@@ -3,7 +3,7 @@ import ./samples { layout }
 // Three objects, a, b and c, of which the program holds only a.
 fn three_objects(links: [(Size, Size)]) -> Counted {
   var counted = Counted(4)
-  for name in "a b c".words() { _ = counted.create(name) }
+  for name in "a b c".words() { _ = counted.create(name, 1) }
   for (from, to) in links {
     counted.apply(:link(from, to), (_, _) => {})
   }
@@ -42,4 +42,12 @@ test "an object that links to itself is kept, with what it holds" {
   var counted = three_objects([(0, 0), (0, 2)])
   counted.apply(:drop(0), (_, _) => {})
   expect layout(counted.memory.slots) == "a.c."
+}
+
+test "a larger object's slots are all freed in one step" {
+  var counted = Counted(4), seen = List<Text>()
+  expect counted.create("a", 3) == 0 and counted.create("b", 1) == 3
+  counted.apply(:drop(0), (_, cascade) => seen.push(layout(cascade.memory.slots)))
+  expect seen == ["aaab", "...b"]
+  expect counted.create("c", 3) == 0 and counted.counts == [1, 0, 0, 1]
 }

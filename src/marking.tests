@@ -1,3 +1,4 @@
+import ./memory { ObjectSize }
 import ./samples { SmallSlot, layout, six_objects }
 
 test "marks breadth first, and then sweeps in the order of the slots" {
@@ -19,10 +20,20 @@ test "marks breadth first, and then sweeps in the order of the slots" {
   expect layout(after.slots) == "a.c.e.."
 }
 
+test "sweeps all of a larger object's slots in one step" {
+  var seen = List<Text>()
+  _ = collect(six_objects([1, 3, 4, 5], [], [2, 1, 3, 2, 1, 1]), (step, pass) => {
+    if step is :swept(_) { seen.push(layout(pass.slots)) }
+  })
+
+  expect seen == ["..bcccddef.", "..b...ddef."]
+}
+
 test "keeps just what a plain search reaches" (
   roots: List<SmallSlot>,
   links: List<(SmallSlot, SmallSlot)>,
+  sizes: [ObjectSize; 6],
 ) {
-  memory = six_objects(roots, links)
+  memory = six_objects(roots, links, sizes)
   expect samples.names(collect(memory, (_, _) => {})) == samples.reachable_names(memory)
 }

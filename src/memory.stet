@@ -1,11 +1,15 @@
 // The memory that the collectors manage, and what it means for an object to be reachable.
 
-// A link is the number of the slot that it points at, so moving an object can break one.
-pub data Object { name: Text, links: List<Size> = [] }
+pub type ObjectSize = Int where 1 <= it <= 8
 
-// The roots are the references that the program itself holds.
+// A link is the address that it points at, so moving an object can break one.
+pub data Object { name: Text, size: ObjectSize, links: List<Size> = [] }
+
+// An object is kept at its address, which is the first of its slots. Its other slots hold none, so
+// a slot that holds none isn't always free. The roots are the references that the program holds.
 pub type Memory { pub readonly slots: List<Object?>, pub readonly roots: List<Size> }
   claim nothing_dangles(@slots, @roots)
+  claim nothing_overlaps(@slots)
 
 pub spec fn is_address(slots: [Object?], slot: Int) -> Bool {
   0 <= slot < slots.size and slots[slot] is not none
@@ -15,10 +19,30 @@ pub spec fn links_of(slots: [Object?], slot: Int) -> [Size] {
   if 0 <= slot < slots.size and slots[slot] is some(object) { object.links } else { [] }
 }
 
-// No root and no link points at a free slot.
+// This is 0 where no object starts.
+pub spec fn size_at(slots: [Object?], slot: Int) -> Int {
+  if 0 <= slot < slots.size and slots[slot] is some(object) { object.size } else { 0 }
+}
+
+// Every root and every link points at an object's first slot.
 pub spec fn nothing_dangles(slots: [Object?], roots: [Size]) -> Bool {
   (every root in roots { is_address(slots, root) }) and every slot in 0..slots.size {
     every target in links_of(slots, slot) { is_address(slots, target) }
+  }
+}
+
+// Every object lies whole in the memory, and no other starts in any of its slots.
+pub spec fn nothing_overlaps(slots: [Object?]) -> Bool {
+  every address in 0..slots.size {
+    address + size_at(slots, address) <= slots.size
+      and every later in address + 1..address + size_at(slots, address) { slots[later] is none }
+  }
+}
+
+// These slots are all in the memory, and no object has any of them.
+pub spec fn is_free_run(slots: [Object?], start: Int, size: Int) -> Bool {
+  0 <= start and start + size <= slots.size and every address in 0..start + size {
+    slots[address] is none or address + size_at(slots, address) <= start
   }
 }
 
@@ -31,7 +55,7 @@ pub fn Memory.new(size: Size) -> Memory {
 
 // Puts a memory together from what a collector has left.
 pub fn Memory.of(take slots: List<Object?>, take roots: List<Size>) -> Memory {
-  proved require nothing_dangles(slots, roots)
+  proved require nothing_dangles(slots, roots) and nothing_overlaps(slots)
   claim result.slots == old slots and result.roots == old roots
 
   Memory { slots, roots }
@@ -51,18 +75,39 @@ pub fn Memory.slot_of(self, name: Str) -> Size? {
   @slots.find_where(slot => slot is some(object) and object.name == name)
 }
 
-pub fn Memory.is_full(self) -> Bool { @slots.all(slot => slot is not none) }
+// The start of the first free run that's long enough.
+fn Memory.first_fit(self, size: ObjectSize) -> Size? {
+  claim if result is some(start) { is_free_run(@slots, start, size) }
+  claim every earlier in 0..(result else @slots.size) { not is_free_run(@slots, earlier, size) }
 
-// Puts a new object in the first free slot, with a root that points at it.
-pub fn Memory.create(edit self, name: Str) -> Size {
-  require not @is_full()
-  claim result < @slots.size and (old @slots)[result] is none
-  claim every earlier in 0..result { (old @slots)[earlier] is not none }
-  claim @slots == (old @slots).with_item_at(result, Object { name })
+  var start: Size = 0
+  for slot, content in @slots {
+    if content is some(object) {
+      start = slot + object.size
+    } else if slot + 1 - start >= size {
+      return start
+    }
+  }
+
+  none
+}
+
+pub fn Memory.has_room(self, size: ObjectSize) -> Bool {
+  claim result == any start in 0..@slots.size { is_free_run(@slots, start, size) }
+
+  @first_fit(size) is not none
+}
+
+// Puts a new object in the first free run that's long enough, with a root that points at it.
+pub fn Memory.create(edit self, name: Str, size: ObjectSize) -> Size {
+  require @has_room(size)
+  claim is_free_run(old @slots, result, size)
+  claim every earlier in 0..result { not is_free_run(old @slots, earlier, size) }
+  claim @slots == (old @slots).with_item_at(result, Object { name, size })
   claim @roots == old @roots + [result]
 
-  slot = @slots.find_where(each_slot => each_slot is none) else never
-  @slots[slot] = Object { name }
+  slot = @first_fit(size) else never
+  @slots[slot] = Object { name, size }
   @roots.push(slot)
   slot
 }
@@ -114,7 +159,10 @@ pub fn Memory.apply(edit self, change: Change) {
 
   // Changing a reference frees nothing and moves nothing.
   claim @slots.size == old @slots.size
-  claim every slot in 0..@slots.size { @slots[slot]?.name == (old @slots)[slot]?.name }
+  claim every slot in 0..@slots.size {
+    @slots[slot]?.name == (old @slots)[slot]?.name
+      and size_at(@slots, slot) == size_at(old @slots, slot)
+  }
 
   match change {
     :hold(slot) => @roots.push(slot)
@@ -143,6 +191,7 @@ pub fn Memory.after(self, change: Change) -> Memory {
   claim result.roots == roots_after(self, change) and result.slots.size == @slots.size
   claim every slot in 0..@slots.size {
     result.slots[slot]?.name == @slots[slot]?.name
+      and size_at(result.slots, slot) == size_at(@slots, slot)
       and links_of(result.slots, slot) == links_after(self, change, slot)
   }
 
@@ -151,7 +200,7 @@ pub fn Memory.after(self, change: Change) -> Memory {
   changed
 }
 
-// Removes an object that nothing refers to.
+// Removes an object that nothing refers to, which frees all of its slots.
 pub fn Memory.free(edit self, slot: Size) -> Object {
   require @has_object(slot)
   proved require not @roots.has(slot)

@@ -51,7 +51,7 @@ fn TracingLane.show_copying(
       []
     }
 
-    moved = Object { name: original.name, links: @partly_redirected(original.links, redirected) }
+    moved = Object { ..original, links: @partly_redirected(original.links, redirected) }
 
     cell = @fresh_start() + slot
     shown.cells[@area_start + origin] = :forwarding(original.name, cell)

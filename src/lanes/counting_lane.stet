@@ -29,13 +29,13 @@ pub fn CountingLane.play(edit self, action: Action, reachable: Set<Text>) -> Lis
 }
 
 fn CountingLane.create(edit self, name: Str, reachable: Set<Text>) -> Frame {
-  if @counted.memory.is_full() {
+  if not @counted.memory.has_room(1) {
     @has_stopped = true
     caption = "Out of memory! Garbage has left no slot for {name}, so this run stops here."
     return Frame { ..@at_rest(reachable, caption), has_stopped: true }
   }
 
-  slot = @counted.create(name)
+  slot = @counted.create(name, 1)
   @at_rest(reachable, "{name} takes slot {slot}. Its root gives it a count of 1.")
 }
 

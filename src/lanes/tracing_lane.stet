@@ -34,12 +34,12 @@ pub fn TracingLane.play(edit self, action: Action, reachable: Set<Text>) -> List
   match action {
     :create(name) => {
       var frames = List<Frame>()
-      if @memory.is_full() {
+      if not @memory.has_room(1) {
         frames = @collect(reachable, "There's no slot for {name}, so a pass begins.")
       }
 
       // allow(slow-guard): the frame visits every slot anyway.
-      slot = @memory.create(name)
+      slot = @memory.create(name, 1)
       frames.push(@at_rest(reachable, "{name} takes slot {@area_start + slot}."))
       frames
     }
@@ -71,7 +71,7 @@ fn TracingLane.at_rest(self, reachable: Set<Text>, caption: Str) -> Frame {
   var cells = List.filled(@memory.slots.size * area_titles.size, Cell.free)
   for slot, content in @memory.slots {
     object = content else continue
-    placed = Object { name: object.name, links: offset(object.links, @area_start) }
+    placed = Object { ..object, links: offset(object.links, @area_start) }
     cells[@area_start + slot] = frame.cell_of(placed, reachable)
   }
 
