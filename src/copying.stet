@@ -1,5 +1,5 @@
 // Cheney's copying collector: move what's reachable to a fresh area, and abandon the old one.
-import ./memory { Memory, Object, is_address, links_of }
+import ./memory { Memory, Object, is_address, is_free_run, links_of, size_at }
 import ./reach { is_reachable }
 
 // A root or a link that pointed at `from` in the old area now points at `to` in the fresh one.
@@ -8,15 +8,21 @@ pub data Redirect { from: Size, to: Size, is_first: Bool }
 
 pub type Step = started | root(Redirect) | link(Redirect) | scanned
 
-// The objects that have moved so far. `forwarding` has the new address for each old slot, and
-// `origins` has the old address for each new one.
-pub data Moves { forwarding: List<Size?>, origins: List<Size> }
+// The objects that have moved so far. `forwarding` has the new address for each old one, and
+// `origins` has the old addresses in the order that they moved. They fill the fresh area up to
+// `end`.
+pub data Moves { forwarding: List<Size?>, origins: List<Size> = [], end: Size = 0 }
+
+// The new address of the object at this position in `origins`.
+pub fn Moves.destination(self, at: Size) -> Size {
+  @forwarding[@origins[at]] else panic("every object that has moved has a forwarding address")
+}
 
 // The state of a pass. The queue is the objects that have moved but aren't yet in `scanned`.
 pub data Pass {
   moves: Moves,
   roots: List<Size> = [],  // The roots that have been redirected so far.
-  scanned: List<Object> = [],  // The start of the fresh area, where all links are redirected.
+  scanned: List<Object> = [],  // The first objects that moved, with all links redirected.
   links: List<Size> = [],  // The links redirected so far of the object at the head of the queue.
 }
 
@@ -28,13 +34,19 @@ pub spec fn follows(forwarding: [Size?], before: [Size], after: [Size]) -> Bool 
     and every at, target in before { target < forwarding.size and forwarding[target] == after[at] }
 }
 
+// How many slots the reachable objects take.
+pub spec fn reachable_size(memory: Memory) -> Int {
+  range_list(0, memory.slots.size)
+    .sum(slot => if is_reachable(memory, slot) { size_at(memory.slots, slot) } else { 0 })
+}
+
 // Runs a full pass, and shows it to `watch` after each step.
 pub fn collect(memory: Memory, watch: fn(Step, Pass)) -> Copied {
   claim terminates
   claim result.memory.slots.size == memory.slots.size
   claim result.forwarding.size == memory.slots.size
 
-  // Exactly the reachable objects move, each to a slot of its own, and nothing else remains.
+  // Exactly the reachable objects move, each to an address of its own, and nothing else remains.
   claim every slot, to in result.forwarding { (to is not none) == is_reachable(memory, slot) }
   claim every slot, to in result.forwarding {
     every other in 0..slot { to is none or result.forwarding[other] != to }
@@ -42,12 +54,20 @@ pub fn collect(memory: Memory, watch: fn(Step, Pass)) -> Copied {
 
   claim every slot, object in result.memory.slots { object is none or result.forwarding.has(slot) }
 
-  // Each keeps its name, and every root and link follows its object.
+  // They're packed at the start of the fresh area, and the rest of it is one free run.
+  claim is_free_run(
+    result.memory.slots,
+    reachable_size(memory),
+    memory.slots.size - reachable_size(memory),
+  )
+
+  // Each keeps its name and its size, and every root and link follows its object.
   claim follows(result.forwarding, memory.roots, result.memory.roots)
   claim every slot, forward in result.forwarding {
     if forward is some(to) {
       is_address(result.memory.slots, to)
         and result.memory.slots[to]?.name == memory.slots[slot]?.name
+        and size_at(result.memory.slots, to) == size_at(memory.slots, slot)
         and follows(
           result.forwarding,
           links_of(memory.slots, slot),
@@ -56,7 +76,7 @@ pub fn collect(memory: Memory, watch: fn(Step, Pass)) -> Copied {
     }
   }
 
-  var pass = Pass { moves: Moves { forwarding: List.filled(memory.slots.size, none), origins: [] } }
+  var pass = Pass { moves: Moves { forwarding: List.filled(memory.slots.size, none) } }
   watch(:started, pass)
   pass.redirect_roots(memory, watch)
 
@@ -71,10 +91,7 @@ pub fn collect(memory: Memory, watch: fn(Step, Pass)) -> Copied {
   }
 
   proof all_reachable_moved(memory, pass)
-  Copied {
-    memory: Memory.of(fresh_area(pass.scanned, memory.slots.size), pass.roots),
-    forwarding: pass.moves.forwarding,
-  }
+  Copied { memory: Memory.of(pass.fresh_area(), pass.roots), forwarding: pass.moves.forwarding }
 }
 
 // Only the prover uses this. On `collect`, the claim would cover the drawing in `watch` too.
@@ -130,21 +147,16 @@ fn Moves.redirect(edit self, memory: Memory, from: Size) -> Redirect {
   claim @forwarding[from] == result.to
 
   if @forwarding[from] is some(to) { return Redirect { from, to, is_first: false } }
-  to = @origins.size
+  to = @end
+  @end += memory.object(from).size
   @origins.push(from)
   @forwarding[from] = to
   Redirect { from, to, is_first: true }
 }
 
-fn fresh_area(objects: [Object], size: Size) -> List<Object?> {
-  proved require objects.size <= size
-  claim result.size == size
-  claim every slot, object in result {
-    if slot < objects.size { object == objects[slot] } else { object is none }
-  }
-
-  var slots: List<Object?> = List.filled(size, none)
-  for slot, object in objects { slots[slot] = object }
+fn Pass.fresh_area(self) -> List<Object?> {
+  var slots: List<Object?> = List.filled(@moves.forwarding.size, none)
+  for at, object in @scanned { slots[@moves.destination(at)] = object }
   slots
 }
 

@@ -41,11 +41,11 @@ fn TracingLane.show_copying(
   shown.totals.moved += pass.moves.origins.size
 
   head = pass.scanned.size
-  for slot, origin in pass.moves.origins {
+  for at, origin in pass.moves.origins {
     original = @memory.object(origin)
-    redirected: [Size] = if slot < head {
-      pass.scanned[slot].links
-    } else if slot == head {
+    redirected: [Size] = if at < head {
+      pass.scanned[at].links
+    } else if at == head {
       pass.links
     } else {
       []
@@ -53,16 +53,16 @@ fn TracingLane.show_copying(
 
     moved = Object { ..original, links: @partly_redirected(original.links, redirected) }
 
-    cell = @fresh_start() + slot
+    cell = @fresh_start() + pass.moves.destination(at)
     shown.cells[@area_start + origin] = :forwarding(original.name, cell)
     shown.cells[cell] = frame.cell_of(moved, reachable)
-    if slot < head { shown.occupant(cell).status = :kept } else { shown.enqueue(cell) }
+    if at < head { shown.occupant(cell).status = :kept } else { shown.enqueue(cell) }
   }
 
   shown.focus = match step {
     :started | :root(_) => none
-    :link(_) => @fresh_start() + head
-    :scanned => @fresh_start() + head - 1
+    :link(_) => @fresh_start() + pass.moves.destination(head)
+    :scanned => @fresh_start() + pass.moves.destination(head - 1)
   }
 
   shown
