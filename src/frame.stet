@@ -1,5 +1,5 @@
 // What one collector shows at one moment. A frame says what there is to see, but not how it looks.
-import ./memory { Object }
+import ./memory { Object, ObjectSize }
 
 pub data Frame {
   cells: List<Cell>,  // The slots of every area, one area after another.
@@ -13,10 +13,18 @@ pub data Frame {
   has_stopped: Bool = false,  // It ran out of memory, and plays no more of the script.
 }
 
-pub type Cell = free | just_freed(name: Text) | object(Occupant) | forwarding(name: Text, to: Size)
+// What takes several slots is in the cell of its first. An object's or a forwarding address's other
+// cells are `continued`, and a just-freed object's are `free`.
+pub type Cell =
+  | free
+  | just_freed(name: Text, size: ObjectSize)
+  | object(Occupant)
+  | forwarding(name: Text, to: Size)
+  | continued
 
 pub data Occupant {
   name: Text,
+  size: ObjectSize,
   links: List<Size>,
   is_reachable: Bool,
   status: Status = :idle,
@@ -28,18 +36,32 @@ pub type Status = idle | queued | kept | leaked
 // How many objects have been freed, and how many moves made, since the script began.
 pub data Totals { freed: Int = 0, moved: Int = 0 }
 
-// The garbage is a part of what's used, and what's leaked is a part of the garbage.
+// These count slots. The garbage is a part of what's used, and what's leaked is a part of the
+// garbage.
 pub data Usage { used: Int, free: Int, garbage: Int, leaked: Int }
 
 pub fn Frame.usage(self) -> Usage {
   claim result.used + result.free == @cells.size
 
   Usage {
-    used: @cells.count(cell => cell is :object(_) | :forwarding(_, _)),
-    free: @cells.count(cell => cell is :free | :just_freed(_)),
-    garbage: @cells.count(cell => cell is :object(occupant) and not occupant.is_reachable),
-    leaked: @cells.count(cell => cell is :object(occupant) and occupant.status is :leaked),
+    used: @cells.count(cell => cell is :object(_) | :forwarding(_, _) | :continued),
+    free: @cells.count(cell => cell is :free | :just_freed(_, _)),
+    garbage: @slots_where(occupant => not occupant.is_reachable),
+    leaked: @slots_where(occupant => occupant.status is :leaked),
   }
+}
+
+fn Frame.slots_where(self, is_counted: fn(Occupant) -> Bool) -> Int {
+  @cells.sum(cell => if cell is :object(occupant) and is_counted(occupant) {
+    occupant.size
+  } else {
+    0
+  })
+}
+
+// How many objects are unreachable, whatever their sizes.
+pub fn Frame.garbage_count(self) -> Int {
+  @cells.count(cell => cell is :object(occupant) and not occupant.is_reachable)
 }
 
 pub fn Frame.occupants(self) -> List<Occupant> {
@@ -66,13 +88,21 @@ pub fn Frame.enqueue(edit self, slot: Size) {
 pub fn cells_of(slots: [Object?], reachable: Set<Text>) -> List<Cell> {
   claim result.size == slots.size
 
-  slots.map(slot => if slot is some(object) { cell_of(object, reachable) } else { Cell.free })
+  var cells = List.filled(slots.size, Cell.free)
+  for slot, content in slots {
+    if content is some(object) { place(edit cells, slot, object, reachable) }
+  }
+
+  cells
 }
 
-pub fn cell_of(object: Object, reachable: Set<Text>) -> Cell {
-  :object(Occupant {
+pub fn place(edit cells: [Cell], first: Size, object: Object, reachable: Set<Text>) {
+  cells[first] = :object(Occupant {
     name: object.name,
+    size: object.size,
     links: object.links,
     is_reachable: reachable.has(object.name),
   })
+
+  for later in first + 1..first + object.size { cells[later] = :continued }
 }

@@ -1,11 +1,13 @@
 // The scripted program's own view: objects by name, with no slots and no collector. It refuses
 // what no real program could do, so that every collector can play whatever it accepts.
 import graph
+import ./memory { ObjectSize }
 import ./script { Action, Change, SlotCount }
 
 pub type Program {
   memory_size: SlotCount,
-  links: Map<Text, Set<Text>> = Map(),  // This has every object that was ever made.
+  links: Map<Text, Set<Text>> = Map(),   // This has every object that was ever made.
+  sizes: Map<Text, ObjectSize> = Map(),  // So has this.
   held: Set<Text> = Set(),
 }
 
@@ -19,22 +21,33 @@ pub fn Program.reachable(self) -> Set<Text> {
 
 pub fn Program.apply(edit self, action: Action) {
   match action {
-    :create(name) => @create(name)
+    :create(name, size) => @create(name, size)
     :change(change) => @change(change)
     :collect | :say(_) => {}
   }
 }
 
-fn Program.create(edit self, name: Str) {
+fn Program.create(edit self, name: Str, size: ObjectSize) {
   if @links.has(name) { refuse("the name {name} has been used already") }
-  if @reachable().size >= @memory_size {
-    refuse(
-      "there's no room for {name}, since reachable objects fill the memory's {@memory_size.with_noun("slot", "slots")}"
-    )
+  taken = @reachable().keys().sum(each_name => @sizes[each_name])
+  if taken + size > @memory_size {
+    refuse("there's no room for {name}, since {@shortage(size, taken)}")
   }
 
   @links[name] = Set()
+  @sizes[name] = size
   @held.add(name)
+}
+
+// Why an object doesn't fit beside the slots that reachable objects have taken.
+fn Program.shortage(self, size: ObjectSize, taken: Int) -> Text {
+  all_slots = @memory_size.with_noun("slot", "slots")
+  if taken == @memory_size { return "reachable objects fill the memory's {all_slots}" }
+  if size > @memory_size {
+    return "it needs {size} slots, and the memory has only {all_slots}"
+  }
+
+  "it needs {size} slots, and reachable objects leave only {@memory_size - taken} of the memory's {all_slots}"
 }
 
 fn Program.change(edit self, change: Change) {

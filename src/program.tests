@@ -36,3 +36,14 @@ test "only reachable objects count against the memory's size" {
   expect outcome("memory 2\nnew a b c")
     == "there's no room for c, since reachable objects fill the memory's 2 slots"
 }
+
+test "sizes count against the memory, and a refusal gives a true reason" {
+  expect outcome("memory 6\nnew a:2 b:2 c:2") == "a b c"
+  expect outcome("memory 6\nnew a:2 b:2\ndrop b\nnew c:4") == "a c"
+  expect outcome("memory 6\nnew a:2 b:2\nlink a -> b\ndrop b\nnew c:3")
+    == "there's no room for c, since it needs 3 slots, and reachable objects leave only 2 of the memory's 6 slots"
+  expect outcome("memory 3\nnew a:3 b:2")
+    == "there's no room for b, since reachable objects fill the memory's 3 slots"
+  expect outcome("memory 1\nnew a:2")
+    == "there's no room for a, since it needs 2 slots, and the memory has only 1 slot"
+}

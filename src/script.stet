@@ -1,5 +1,6 @@
 // Reads the lecturer's script. Whether its names make sense is checked later, in program.stet.
 import unicode
+import ./memory { ObjectSize }
 
 pub type SlotCount = Size where it >= 1
 
@@ -8,7 +9,7 @@ pub data Script { title: Text, memory_size: SlotCount, lines: List<Line> }
 // A line such as `new a b` has an action for each object.
 pub data Line { number: Int, text: Text, actions: List<Action> }
 
-pub type Action = create(Text) | change(Change) | collect | say(Text)
+pub type Action = create(name: Text, size: ObjectSize) | change(Change) | collect | say(Text)
 
 pub type Change =
   | hold(Text)
@@ -26,9 +27,14 @@ type BadLine { message: Text }
 const default_title = "Garbage collectors side by side"
 
 pub fn parse(source: Str) -> Script {
-  // No number in a script can ask for a huge memory. Only its objects can.
+  // No one number in a script can ask for a huge memory. Only its objects together can.
   claim if succeeds and result.memory_size > 1000 {
-    result.memory_size == result.lines.sum(line => line.actions.count(each => each is :create(_)))
+    result.memory_size
+      == result.lines.sum(line => line.actions.sum(each => if each is :create(_, size) {
+        size
+      } else {
+        0
+      }))
   }
 
   var title: Text? = none, memory_size: StatedCount? = none, lines = List<Line>()
@@ -62,7 +68,11 @@ pub fn parse(source: Str) -> Script {
 fn with_lf_endings(source: Str) -> Text { source.replace("\r\n", "\n").replace("\r", "\n") }
 
 fn room_for_all(lines: [Line]) -> SlotCount {
-  max(1, lines.sum(line => line.actions.count(action => action is :create(_))))
+  max(1, lines.sum(line => line.actions.sum(slots_taken)))
+}
+
+fn slots_taken(action: Action) -> Size {
+  if action is :create(_, size) { size } else { 0 }
 }
 
 // A # starts a comment, except in words for the audience, which may mention C#.
@@ -74,9 +84,9 @@ fn split_command(line: Str) -> (Str, Str) {
 
 fn parse_actions(command: Str, rest: Str) -> List<Action> {
   match command {
-    "new" => parse_names(command, rest).map(name => Action.create(name))
-    "hold" => parse_names(command, rest).map(name => Action.change(:hold(name)))
-    "drop" => parse_names(command, rest).map(name => Action.change(:drop(name)))
+    "new" => split_names(command, rest).map(parse_new)
+    "hold" => split_names(command, rest).map(word => Action.change(:hold(parse_name(word))))
+    "drop" => split_names(command, rest).map(word => Action.change(:drop(parse_name(word))))
     "link" => parse_chain(command, rest).map(((from, to)) => Action.change(:link(from, to)))
     "unlink" => parse_chain(command, rest).map(((from, to)) => Action.change(:unlink(from, to)))
     "say" => [:say(parse_words(command, rest))]
@@ -104,12 +114,24 @@ fn parse_slot_count(text: Str) -> StatedCount {
   fail BadLine { message: "expected a number of slots from 1 to 1000, as in: memory 8" }
 }
 
-fn parse_names(command: Str, rest: Str) -> List<Text> {
+fn split_names(command: Str, rest: Str) -> List<Str> {
   if rest.is_empty() {
     fail BadLine { message: "expected one or more names, as in: {command} a b" }
   }
 
-  unicode.words(rest).map(parse_name)
+  unicode.words(rest)
+}
+
+// `a` takes one slot, and `big:3` takes three.
+fn parse_new(word: Str) -> Action {
+  (name, some(digits)) = word.cut(':') else return :create(parse_name(word), 1)
+  if not name.is_empty()
+      and digits.parse_digits(10) is some(number)
+      and ObjectSize.of(number) is some(size) {
+    return :create(parse_name(name), size)
+  }
+
+  fail BadLine { message: "expected a name and a size from 1 to 8 in '{word}', as in: new big:3" }
 }
 
 // `a -> b -> c` gives (a, b) and (b, c).
@@ -124,6 +146,10 @@ fn parse_chain(command: Str, rest: Str) -> List<(Text, Text)> {
 }
 
 fn parse_name(word: Str) -> Text {
+  if word.has(':') {
+    fail BadLine { message: "'{word}' can't be a name: only new takes a size, from 1 to 8" }
+  }
+
   name = unicode.nfc(word)
   for at, c in name.char_list() {
     if not (unicode.is_letter(c) or unicode.is_digit(c) or c == '_' or (at > 0 and is_mark(c))) {

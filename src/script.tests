@@ -6,7 +6,7 @@ fn mistake(source: Str) -> Text {
 }
 
 test "each command" {
-  expect actions("new a b_2") == [:create("a"), :create("b_2")]
+  expect actions("new a b_2") == [:create("a", 1), :create("b_2", 1)]
   expect actions("drop a\nhold a") == [:change(:drop("a")), :change(:hold("a"))]
   expect actions("link a -> b->c") == [:change(:link("a", "b")), :change(:link("b", "c"))]
   expect actions("unlink a -> a") == [:change(:unlink("a", "a"))]
@@ -17,11 +17,12 @@ test "the title and the memory's size, and their defaults" {
   expect parse("title Rings\nmemory 5") == Script { title: "Rings", memory_size: 5, lines: [] }
   expect parse("") == Script { title: default_title, memory_size: 1, lines: [] }
   expect parse("new a b\ndrop a\nnew c").memory_size == 3
+  expect parse("new a:2 b\ndrop a\nnew c:8").memory_size == 11
 }
 
 test "comments, blank lines and a file from Windows" {
   expect parse("\u{feff}# A demo\r\n\r\n\tnew\ta  # the first\r\ncollect#now").lines == [
-    Line { number: 3, text: "new a", actions: [:create("a")] },
+    Line { number: 3, text: "new a", actions: [:create("a", 1)] },
     Line { number: 4, text: "collect", actions: [:collect] },
   ]
   expect actions("say C# marks too") == [:say("C# marks too")]
@@ -32,12 +33,12 @@ test "a lone CR ends the lecturer's words" {
 }
 
 test "a name is the same however its accents are encoded" {
-  expect actions("new cafe\u{301} 木") == [:create("caf\u{e9}"), :create("木")]
+  expect actions("new cafe\u{301} 木") == [:create("caf\u{e9}", 1), :create("木", 1)]
 }
 
 test "a name may be a word in Hindi, Thai or Tamil" {
   name = each("वस्तु", "ต้นไม้", "பட்டியல்")
-  expect actions("new {name}") == [:create(name)]
+  expect actions("new {name}") == [:create(name, 1)]
 }
 
 // The characters that have this Unicode property, leaving out the invisible ones.
@@ -60,7 +61,7 @@ test "every letter and digit can be in a name, and so can a letter's marks" {
 
 test "punctuation, symbols, invisible marks and a mark on nothing can't be" {
   for c in visible_chars("P") + visible_chars("S") {
-    if c is not '_' | '#' { expect mistake("new a{c}").contains("can't be a name") }
+    if c is not '_' | '#' | ':' { expect mistake("new a{c}").contains("can't be a name") }
   }
 
   expect mistake("new {each("a\u{fe0f}", "a\u{200b}", "\u{301}a")}").contains("can't be a name")
@@ -73,6 +74,38 @@ test "a mistake says where it is and what to write" {
   expect mistake("collect a") == "1: expected nothing after collect"
   expect mistake("say ") == "1: expected some words after say"
   expect mistake("memory 2\nmemory 3") == "2: a script can have only one memory line"
+}
+
+test "new takes a size from 1 to 8" {
+  size = each(1..=8)
+  expect actions("new a big:{size} c:0{size}# a comment")
+    == [:create("a", 1), :create("big", size), :create("c", size)]
+}
+
+test "anything else after a colon is refused, and so is a size with no name" {
+  word = each(
+    "a:",
+    "a:0",
+    "a:9",
+    "a:-1",
+    "a:+2",
+    "a:2.5",
+    "a:two",
+    "a:2:2",
+    "a::2",
+    "a:٣",
+    "a:99999999999999999999",
+    ":3",
+    ":",
+  )
+  expect mistake("new x\nnew y {word}")
+    == "2: expected a name and a size from 1 to 8 in '{word}', as in: new big:3"
+  expect mistake("new a,:2") == "1: 'a,' can't be a name: use letters, digits and _"
+}
+
+test "only new takes a size" {
+  line = each("drop a:2", "hold a:2", "link a:2 -> b", "unlink b -> a:2")
+  expect mistake(line) == "1: 'a:2' can't be a name: only new takes a size, from 1 to 8"
 }
 
 test "a broken chain is refused" {
@@ -101,4 +134,5 @@ test "a memory line takes just 1 to 1000, however many digits it has" (digits: L
 test "with no memory line, there's no limit" {
   names = List.filled_by(1001, at => "o{at}")
   expect parse("new {names.join(" ")}").memory_size == 1001
+  expect parse("new {names.join(":8 ")}").memory_size == 8001
 }

@@ -42,7 +42,7 @@ pub fn play(script: Script) -> List<Scene> {
         marking.play(action, reachable),
         copying.play(action, reachable),
       ]
-      scene.is_routine = action is :create(_) | :change(_)
+      scene.is_routine = action is :create(_, _) | :change(_)
         and reachable.has_all(reachable_before)
         and lanes.all(frames => frames.size <= 1 and not frames.any(shown => shown.has_stopped))
       scenes += side_by_side(edit scene, lanes)
@@ -74,7 +74,7 @@ fn closing(take scene: Scene) -> Scene {
   for edit shown in scene.frames {
     if shown.has_stopped { continue }
     shown.focus = none
-    shown.caption = match shown.usage().garbage {
+    shown.caption = match shown.garbage_count() {
       0 => "The end. No garbage is left."
       garbage => "The end, with {garbage.with_noun("unreachable object", "unreachable objects")} still in memory."
     }

@@ -28,11 +28,26 @@ test "the closing scene counts all of the garbage" {
   ]
 }
 
+test "the closing scene counts objects, and not their slots" {
+  scenes = play(script.parse("new a:3\ndrop a"))
+  expect scenes[scenes.size - 1].frame(:marking).caption
+    == "The end, with 1 unreachable object still in memory."
+}
+
 test "the others go on when counting runs out of memory" {
   scenes = play(script.parse("memory 1\nnew a\nlink a -> a\ndrop a\nnew b"))
   last = scenes[scenes.size - 1]
   expect last.frames.map(shown => "{shown.occupants()[0].name}") == ["a", "b", "b"]
   expect last.frame(:counting).caption.starts_with("Out of memory!")
+}
+
+test "the others go on when marking runs out of memory, in the step after its pass" {
+  scenes = play(script.parse("memory 5\nnew a:2\ndrop a\nnew b\nnew c:3\nlink c -> b"))
+  stop = scenes.find_where(scene => scene.frame(:marking).has_stopped) else panic("it never stops")
+  expect scenes[stop - 1].frame(:marking).caption.starts_with("The sweep is over")
+  expect scenes[stop].line_number == 5 and not scenes[stop].is_routine
+  expect scenes[stop..].all(scene => scene.frame(:marking) == scenes[stop].frame(:marking))
+  expect scenes[scenes.size - 1].frames.map(shown => shown.occupants().size) == [2, 1, 2]
 }
 
 test "a refusal names its line" {
@@ -43,7 +58,7 @@ fn name_at(shown: Frame, cell: Size) -> Text {
   match shown.cells[cell] {
     :object(occupant) => occupant.name
     :forwarding(_, to) => shown.occupant(to).name
-    :free | :just_freed(_) => panic("an arrow points at a free slot")
+    :free | :just_freed(_, _) | :continued => panic("an arrow points at no object's first slot")
   }
 }
 
@@ -131,7 +146,8 @@ fn state_of(shown: Frame) -> State {
   State {
     cells: shown.cells.map(cell => match cell {
       :free => "."
-      :just_freed(name) => "-{name}"
+      :continued => "="
+      :just_freed(name, _) => "-{name}"
       :forwarding(_, to) => "@{to}"
       :object(occupant) => "{occupant.name}"
     }),

@@ -7,10 +7,10 @@ fn TracingLane.copying_pass(edit self, reachable: Set<Text>, reason: Str) -> Lis
     frames.push(@show_copying(step, pass, reachable, @copying_caption(step, pass, reason)))
   })
 
-  var left_behind = List<(Size, Text)>()
+  var left_behind = List<(Size, Cell)>()
   for slot, content in @memory.slots {
     if content is some(object) and copied.forwarding[slot] is none {
-      left_behind.push((@area_start + slot, object.name))
+      left_behind.push((@area_start + slot, :just_freed(object.name, object.size)))
     }
   }
 
@@ -21,7 +21,7 @@ fn TracingLane.copying_pass(edit self, reachable: Set<Text>, reason: Str) -> Lis
 
   outcome = "The pass moved {moved.with_noun("object", "objects")}, and freed {left_behind.size} without a visit."
   var closing = @at_rest(reachable, "The whole old area is freed at once. {outcome}")
-  for (cell, name) in left_behind { closing.cells[cell] = :just_freed(name) }
+  for (cell, remains) in left_behind { closing.cells[cell] = remains }
   frames.push(closing)
   frames
 }
@@ -55,7 +55,7 @@ fn TracingLane.show_copying(
 
     cell = @fresh_start() + pass.moves.destination(at)
     shown.cells[@area_start + origin] = :forwarding(original.name, cell)
-    shown.cells[cell] = frame.cell_of(moved, reachable)
+    frame.place(edit shown.cells, cell, moved, reachable)
     if at < head { shown.occupant(cell).status = :kept } else { shown.enqueue(cell) }
   }
 
@@ -89,10 +89,11 @@ fn TracingLane.copying_caption(self, step: copying.Step, pass: copying.Pass, rea
 }
 
 fn TracingLane.redirect_caption(self, redirect: copying.Redirect) -> Text {
-  name = @memory.object(redirect.from).name
+  object = @memory.object(redirect.from)
+  name = object.name
   cell = @fresh_start() + redirect.to
   if redirect.is_first {
-    "{name}, so {name} moves to slot {cell} and joins the queue. It leaves a forwarding address."
+    "{name}, so {name} moves to {naming.span(cell, object.size)} and joins the queue. It leaves a forwarding address."
   } else {
     "{name}, which has moved already. The arrow follows its forwarding address to slot {cell}."
   }

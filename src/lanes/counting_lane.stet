@@ -2,9 +2,10 @@
 import ../counting { Cascade, Counted }
 import ../frame { Frame, Totals }
 import ../leaks { Leaks }
-import ../memory { Memory }
+import ../memory { Memory, ObjectSize }
 import ../script { Action, Change }
 import ./naming
+import ./stopping
 
 pub type CountingLane { counted: Counted, totals: Totals = Totals {}, has_stopped: Bool = false }
 
@@ -21,22 +22,21 @@ pub fn CountingLane.opening(self) -> Frame {
 pub fn CountingLane.play(edit self, action: Action, reachable: Set<Text>) -> List<Frame> {
   if @has_stopped { return [] }
   match action {
-    :create(name) => [@create(name, reachable)]
+    :create(name, size) => [@create(name, size, reachable)]
     :change(change) => @change(change, reachable)
     :collect => [@at_rest(reachable, "Counting has no pass to run.")]
     :say(_) => []
   }
 }
 
-fn CountingLane.create(edit self, name: Str, reachable: Set<Text>) -> Frame {
-  if not @counted.memory.has_room(1) {
+fn CountingLane.create(edit self, name: Str, size: ObjectSize, reachable: Set<Text>) -> Frame {
+  if not @counted.memory.has_room(size) {
     @has_stopped = true
-    caption = "Out of memory! Garbage has left no slot for {name}, so this run stops here."
-    return Frame { ..@at_rest(reachable, caption), has_stopped: true }
+    return stopping.out_of_memory(@at_rest(reachable, ""), name, size)
   }
 
-  slot = @counted.create(name, 1)
-  @at_rest(reachable, "{name} takes slot {slot}. Its root gives it a count of 1.")
+  slot = @counted.create(name, size)
+  @at_rest(reachable, "{name} takes {naming.span(slot, size)}. Its root gives it a count of 1.")
 }
 
 fn CountingLane.change(edit self, change: Change, reachable: Set<Text>) -> List<Frame> {
@@ -63,7 +63,7 @@ fn CountingLane.change(edit self, change: Change, reachable: Set<Text>) -> List<
       }
 
       var shown = show(cascade, reachable, @totals, caption)
-      shown.cells[slot] = :just_freed(object.name)
+      shown.cells[slot] = :just_freed(object.name, object.size)
       shown.focus = slot
       frames.push(shown)
     }

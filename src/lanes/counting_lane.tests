@@ -43,3 +43,15 @@ test "the run stops when rings have filled the memory" {
   expect play(2, filled)[0].caption.starts_with("Out of memory! Garbage has left no slot for c")
   expect play(2, "{filled}\ndrop c").is_empty()
 }
+
+test "a larger object is placed and freed whole" {
+  expect play(4, "new a big:3")[0].caption
+    == "big takes slots 1 to 3. Its root gives it a count of 1."
+  expect play(4, "new a big:3\ndrop big").map(sketch)
+    == ["a big? = = | [0] | [1]", "a -big . . | [0] | []"]
+}
+
+test "garbage is blamed when there are too few free slots" {
+  expect play(4, "new a:2\nlink a -> a\ndrop a\nnew b:3")[0].caption
+    == "Out of memory! Garbage has left no room for the 3 slots of b, so this run stops here."
+}

@@ -44,7 +44,11 @@ fn TracingLane.show_marking(
 
   for slot in pass.queue { shown.enqueue(slot) }
   if step is :scanned(slot, _) | :swept(slot) { shown.focus = slot }
-  if step is :swept(slot) { shown.cells[slot] = :just_freed(@memory.object(slot).name) }
+  if step is :swept(slot) {
+    swept = @memory.object(slot)
+    shown.cells[slot] = :just_freed(swept.name, swept.size)
+  }
+
   shown
 }
 

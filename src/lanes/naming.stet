@@ -1,5 +1,5 @@
 // Scripts and captions speak of names, and collectors of slots. This translates between them.
-import ../memory { Change, Memory }
+import ../memory { Change, Memory, ObjectSize }
 import ../script
 
 pub fn resolve(memory: Memory, change: script.Change) -> Change {
@@ -22,6 +22,11 @@ pub fn list(memory: Memory, slots: [Size]) -> Text {
   var names = slots.map(slot => "{memory.object(slot).name}")
   last = names.remove(names.size - 1)
   if names.is_empty() { last } else { "{names.join(", ")} and {last}" }
+}
+
+// The slots that an object takes, as in "slot 2" or "slots 2 to 4".
+pub fn span(first: Size, size: ObjectSize) -> Text {
+  if size == 1 { "slot {first}" } else { "slots {first} to {first + size - 1}" }
 }
 
 pub fn describe(change: script.Change) -> Text {

@@ -23,7 +23,8 @@ pub fn sketch(frame: Frame) -> Text {
 fn sketch_cell(cell: Cell) -> Text {
   match cell {
     :free => "."
-    :just_freed(name) => "-{name}"
+    :continued => "="
+    :just_freed(name, _) => "-{name}"
     :forwarding(_, to) => "@{to}"
     :object(occupant) => {
       links = occupant.links.map(slot => ">{slot}").join("")

@@ -1,13 +1,14 @@
 // Plays a script under marking or copying, and tells what happens. The two only differ in their
-// passes, which they run when the script says so or the memory is full.
+// passes, which they run when the script says so or a new object doesn't fit.
 part marking_pass, copying_pass
 
 import ../copying
 import ../frame { Cell, Frame, Totals }
 import ../marking
-import ../memory { Memory, Object }
+import ../memory { Memory, Object, ObjectSize }
 import ../script { Action }
 import ./naming
+import ./stopping
 
 pub type Tracer = marking | copying
 
@@ -16,6 +17,7 @@ pub type TracingLane {
   memory: Memory,
   area_start: Size = 0,  // The first cell of the area in use. Only copying changes it.
   totals: Totals = Totals {},
+  has_stopped: Bool = false,
 }
 
 pub fn TracingLane.new(tracer: Tracer, size: Size) -> TracingLane {
@@ -31,28 +33,39 @@ pub fn TracingLane.opening(self) -> Frame {
 
 // `reachable` has the names that the program can reach once the action is done.
 pub fn TracingLane.play(edit self, action: Action, reachable: Set<Text>) -> List<Frame> {
+  if @has_stopped { return [] }
   match action {
-    :create(name) => {
-      var frames = List<Frame>()
-      if not @memory.has_room(1) {
-        frames = @collect(reachable, "There's no slot for {name}, so a pass begins.")
-      }
-
-      // allow(slow-guard): the frame visits every slot anyway.
-      slot = @memory.create(name, 1)
-      frames.push(@at_rest(reachable, "{name} takes slot {@area_start + slot}."))
-      frames
-    }
+    :create(name, size) => @create(name, size, reachable)
     :change(change) => {
       // allow(slow-guard): the frame visits every reference anyway.
       @memory.apply(naming.resolve(@memory, change))
       var shown = @at_rest(reachable, "{naming.describe(change)}.")
-      if shown.usage().garbage > 0 { shown.caption += " The garbage stays until the next pass." }
+      if shown.garbage_count() > 0 { shown.caption += " The garbage stays until the next pass." }
       [shown]
     }
     :collect => @collect(reachable, "A pass begins.")
     :say(_) => []
   }
+}
+
+fn TracingLane.create(edit self, name: Str, size: ObjectSize, reachable: Set<Text>) -> List<Frame> {
+  var frames = List<Frame>()
+  if not @memory.has_room(size) {
+    needed = if size == 1 { "slot" } else { "run of {size} free slots" }
+    frames = @collect(reachable, "There's no {needed} for {name}, so a pass begins.")
+
+    // A copying pass leaves all the free slots in one run, and the script was checked to have
+    // enough.
+    @has_stopped = @tracer is :marking and not @memory.has_room(size)
+  }
+
+  if @has_stopped {
+    return frames + [stopping.out_of_memory(@at_rest(reachable, ""), name, size)]
+  }
+
+  // allow(slow-guard): the frame visits every slot anyway.
+  slot = @memory.create(name, size)
+  frames + [@at_rest(reachable, "{name} takes {naming.span(@area_start + slot, size)}.")]
 }
 
 fn TracingLane.collect(edit self, reachable: Set<Text>, reason: Str) -> List<Frame> {
@@ -72,7 +85,7 @@ fn TracingLane.at_rest(self, reachable: Set<Text>, caption: Str) -> Frame {
   for slot, content in @memory.slots {
     object = content else continue
     placed = Object { ..object, links: offset(object.links, @area_start) }
-    cells[@area_start + slot] = frame.cell_of(placed, reachable)
+    frame.place(edit cells, @area_start + slot, placed, reachable)
   }
 
   Frame { cells, roots: offset(@memory.roots, @area_start), caption, totals: @totals, area_titles }

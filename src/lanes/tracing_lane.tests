@@ -59,3 +59,25 @@ test "a full memory starts a pass" {
   expect frames[0].caption.starts_with("There's no slot for c, so a pass begins.")
   expect frames.last()?.caption == expected
 }
+
+test "a larger object moves whole, and its forwarding address keeps its old slots" {
+  frames = play(:copying, 4, "new x:2 a:2\ndrop x\nnew b:2")
+  expect frames.map(sketch) == [
+    "x = a = . . . . | [2] | []",
+    "x = @4 = a? = . . | [4] | [4]",
+    "x = @4 = a+ = . . | [4] | []",
+    "-x . . . a = . . | [4] | []",
+    ". . . . a = b = | [4, 6] | []",
+  ]
+  expect frames.map(shown => shown.usage().used) == [4, 6, 6, 2, 4]
+  expect frames[0].caption.starts_with("There's no run of 2 free slots for b, so a pass begins.")
+  expect frames[1].caption.contains("so a moves to slots 4 to 5 and joins the queue.")
+  expect frames[4].caption == "b takes slots 6 to 7."
+  expect frames[4].totals == Totals { freed: 1, moved: 1 }
+}
+
+test "one method may need a pass while the other doesn't" {
+  source = "new a b:2 c:2\ndrop a\ncollect\ndrop c\nnew d:2"
+  expect play(:marking, 6, source).size > 1
+  expect play(:copying, 6, source).map(shown => "{shown.caption}") == ["d takes slots 10 to 11."]
+}

@@ -65,8 +65,8 @@ pub fn Diagram.sprites(self, frame: Frame) -> List<Sprite> {
   for cell, content in frame.cells {
     at = @anchor(cell)
     match content {
-      :free => {}
-      :just_freed(name) =>
+      :free | :continued => {}
+      :just_freed(name, _) =>
         sprites.push(@drawing("remains {cell}", :back, at, box("freed", name, "✕")))
       :forwarding(name, to) => {
         sprites.push(@drawing("remains {cell}", :back, at, box("forwarding", "→ slot {to}", none)))

@@ -124,7 +124,7 @@ fn LanePanel.meter(self, frame: Frame) -> Html {
     <rect class='bar leaked' x='{live_end}' width='{leaked_end - live_end}' height='10'/>
     <rect class='bar garbage' x='{leaked_end}' width='{used_end - leaked_end}' height='10'/>
     <text class='figures' y='31'>{usage.used} used + {usage.free} free = {size.with_noun("slot", "slots")}</text>
-    <text class='label' y='52'>freed {frame.totals.freed} · moved {frame.totals.moved} · garbage kept {usage.garbage}</text>
+    <text class='label' y='52'>freed {frame.totals.freed} · moved {frame.totals.moved} · garbage kept {frame.garbage_count()}</text>
     """
 }
 

@@ -149,8 +149,8 @@ fn legend_meaning(occupant: Occupant) -> Str {
 
 fn expected_slots(shown: Frame) -> List<Text> {
   shown.cells.map(cell => match cell {
-    :free => ""
-    :just_freed(name) => "{name} ✕"
+    :free | :continued => ""
+    :just_freed(name, _) => "{name} ✕"
     :forwarding(_, to) => "→ slot {to} (forwarding address)"
     :object(occupant) => {
       count = occupant.count.map(number => " {number}") else ""
