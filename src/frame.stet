@@ -7,6 +7,7 @@ pub data Frame {
   caption: Text,
   totals: Totals,
   area_titles: List<Text> = ["memory"],
+  active_area: Size = 0,  // The area in use, or the fresh one during a copying pass.
   queue: List<Size> = [],
   focus: Size? = none,  // The slot that the collector is working on.
   warning: Text? = none,
@@ -62,6 +63,21 @@ fn Frame.slots_where(self, is_counted: fn(Occupant) -> Bool) -> Int {
 // How many objects are unreachable, whatever their sizes.
 pub fn Frame.garbage_count(self) -> Int {
   @cells.count(cell => cell is :object(occupant) and not occupant.is_reachable)
+}
+
+pub fn Frame.active_cells(self) -> [Cell] {
+  area_size = @cells.size / @area_titles.size
+  @cells[@active_area * area_size..(@active_area + 1) * area_size]
+}
+
+pub fn Frame.longest_free_run(self) -> Int {
+  var longest = 0, run = 0
+  for cell in @active_cells() {
+    run = if cell is :free | :just_freed(_, _) { run + 1 } else { 0 }
+    longest = max(longest, run)
+  }
+
+  longest
 }
 
 pub fn Frame.occupants(self) -> List<Occupant> {

@@ -37,6 +37,7 @@ fn TracingLane.show_copying(
 ) -> Frame {
   var shown = @at_rest(reachable, caption)
   shown.area_titles = @titles_by_area("old area", "fresh area")
+  shown.active_area = 1 - shown.active_area
   shown.roots = @partly_redirected(@memory.roots, pass.roots)
   shown.totals.moved += pass.moves.origins.size
 

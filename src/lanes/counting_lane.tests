@@ -55,3 +55,8 @@ test "garbage is blamed when there are too few free slots" {
   expect play(4, "new a:2\nlink a -> a\ndrop a\nnew b:3")[0].caption
     == "Out of memory! Garbage has left no room for the 3 slots of b, so this run stops here."
 }
+
+test "fragmentation is blamed when there are just enough, even beside garbage" {
+  expect play(5, "new a:2 b:2\nlink b -> b\ndrop a b\nnew c:3")[0].caption
+    == "Out of memory! Fragmentation has left no room for c: 3 slots needed, 3 free, longest free run 2. This method stops here."
+}

@@ -88,7 +88,14 @@ fn TracingLane.at_rest(self, reachable: Set<Text>, caption: Str) -> Frame {
     frame.place(edit cells, @area_start + slot, placed, reachable)
   }
 
-  Frame { cells, roots: offset(@memory.roots, @area_start), caption, totals: @totals, area_titles }
+  Frame {
+    cells,
+    roots: offset(@memory.roots, @area_start),
+    caption,
+    totals: @totals,
+    area_titles,
+    active_area: Int(@area_start > 0),
+  }
 }
 
 fn TracingLane.titles_by_area(self, in_use: Str, other: Str) -> List<Text> {

@@ -70,6 +70,7 @@ test "a larger object moves whole, and its forwarding address keeps its old slot
     ". . . . a = b = | [4, 6] | []",
   ]
   expect frames.map(shown => shown.usage().used) == [4, 6, 6, 2, 4]
+  expect frames.map(shown => shown.longest_free_run()) == [4, 2, 2, 2, 0]
   expect frames[0].caption.starts_with("There's no run of 2 free slots for b, so a pass begins.")
   expect frames[1].caption.contains("so a moves to slots 4 to 5 and joins the queue.")
   expect frames[4].caption == "b takes slots 6 to 7."
@@ -80,4 +81,11 @@ test "one method may need a pass while the other doesn't" {
   source = "new a b:2 c:2\ndrop a\ncollect\ndrop c\nnew d:2"
   expect play(:marking, 6, source).size > 1
   expect play(:copying, 6, source).map(shown => "{shown.caption}") == ["d takes slots 10 to 11."]
+}
+
+test "marking blames fragmentation by what its pass has left" {
+  frames = play(:marking, 6, "new a:2 b c:2 d\ndrop a c\nnew big:3")
+  expect frames.map(shown => shown.longest_free_run()) == [0, 0, 0, 0, 2, 2, 2, 2]
+  expect frames.last()?.caption
+    == "Out of memory! Fragmentation has left no room for big: 3 slots needed, 4 free, longest free run 2. This method stops here."
 }
