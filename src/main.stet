@@ -2,19 +2,22 @@
 import cli
 import io
 import system
+import ./memory_map
 import ./picture/picture
 import ./script { Mistake }
 import ./storyboard
 
 // Plays a script under three garbage collectors, side by side, and writes an animated SVG.
 // A script has a command on each line: new a b, link a -> b, unlink a -> b, drop a, hold a,
-// collect, say WORDS, title WORDS or memory SLOTS.
+// collect, say WORDS, title WORDS or memory SLOTS. An object takes one slot, unless new gives it a
+// size from 1 to 8, as in: new big:3
 data Options {
   script: cli.FileOrDash?,  // the script, or else standard input
-  out: cli.FileOrDash?,     // save the picture here, and don't print it
+  out: cli.FileOrDash?,     // save the picture or the map here, and don't print it
   speed: Speed = 1.0,       // play this many times as fast
   step: StepNumber?,        // draw just this step, as a still picture
-}
+  map: Bool,                // give each method's memory at the end as text, in place of the picture
+} where not (map and step is not none), "--map can't be used with --step"
 
 type StepNumber = Int where it >= 1, "must be 1 or more"
 type Speed = F64 where 0.01 <= it <= 100.0, "must be from 0.01 to 100"
@@ -45,13 +48,14 @@ fn run(options: Options) {
 
   parsed = script.parse(source.utf8() else fail Unusable { message: "the script isn't UTF-8 text" })
   scenes = storyboard.play(parsed)
-  svg = match options.step {
+  contents = match options.step {
+    none if options.map => memory_map.text(scenes)
     none => picture.draw(parsed, scenes, options.speed)
     some(step) if step <= scenes.size => picture.draw_still(parsed, scenes, step - 1)
     some(_) => fail Unusable { message: "--step is past the last step, which is {scenes.size}" }
   }
 
-  io.save_or_print(output, add => add(svg))
+  io.save_or_print(output, add => add(contents))
 }
 
 // A script that's piped in has no path to compare, so this goes by what's in the file.

@@ -231,6 +231,92 @@ test "objects that are numbered at the end can be told apart" with scenarios {
   })
 }
 
+fn expect_map(source: Str, rows: [Str]) {
+  with_tool(() => {
+    expect run_command("--map", input: source) == CommandResult { stdout: rows.join("\n") + "\n" }
+  })
+}
+
+test "--map: counting and marking stop among holes, and copying goes on" with scenarios {
+  expect_map("memory 6\nnew a:2 b c:2 d\ndrop a c\nnew big:3\ndrop b\ncollect\n", [
+    "counting: . . b . . d (out of memory at line 4)",
+    "marking: . . b . . d (out of memory at line 4)",
+    "copying: d big big big . .",
+  ])
+}
+
+test "--map: each object takes the first run that fits" with scenarios {
+  expect_map("memory 10\nnew a b c:2 d:2 e:1\ndrop a c d\ncollect\nnew g:3 h i:2\n", [
+    "counting: h b g g g . e i i .",
+    "marking: h b g g g . e i i .",
+    "copying: b e g g g h i i . .",
+  ])
+}
+
+test "--map: marking collects while copying has no need to" with scenarios {
+  expect_map("memory 6\nnew a b:2 c:2\ndrop a\ncollect\ndrop c\nnew d:2\n", [
+    "counting: . b b d d .",
+    "marking: . b b d d .",
+    "copying: b b c c d d",
+  ])
+}
+
+test "--map: only marking runs out of memory" with scenarios {
+  expect_map("memory 5\nnew a:2\ndrop a\nnew b\nnew c:3\nlink c -> b\ndrop b\n", [
+    "counting: b c c c .",
+    "marking: . . b . . (out of memory at line 5)",
+    "copying: b c c c .",
+  ])
+}
+
+test "--map: with no memory line, there are slots for all the sizes" with scenarios {
+  expect_map(
+    "new p:2 leaf:3 q mid top:2\nlink p -> q -> p\nlink top -> mid -> leaf -> top\ndrop p q leaf mid\ncollect\n",
+    [
+      "counting: p p leaf leaf leaf q mid top top",
+      "marking: . . leaf leaf leaf . mid top top",
+      "copying: top top mid leaf leaf leaf . . .",
+    ],
+  )
+}
+
+test "--map has whole names, and a dot for what was only just freed" with scenarios {
+  name = "a_name_too_long_for_any_box"
+  expect_map("new a:2 {name}\ndrop a", [
+    "counting: . . {name}",
+    "marking: a a {name}",
+    "copying: a a {name}",
+  ])
+}
+
+test "--map of an empty script has its one free slot" with scenarios {
+  expect_map("", ["counting: .", "marking: .", "copying: ."])
+}
+
+test "--map obeys -o, and can't be used with --step" with scenarios {
+  with_tool(() => {
+    expect run_command("ring.gc --map -o key.txt") == CommandResult {}
+    expect read_file("key.txt") == "counting: . . .\nmarking: . . .\ncopying: . . .\n"
+    expect run_command("ring.gc --map -o ring.gc") == refusal(2, "--out would overwrite the script")
+
+    both = run_command("ring.gc --map --step 1 -o old.svg")
+    expect both.exit_code == 2 and both.stderr.contains("--map can't be used with --step")
+    expect both.stdout == "" and read_file("old.svg") == "old"
+  })
+}
+
+test "an object that can't fit, or whose size is over 8, is refused" with scenarios {
+  with_tool(() => {
+    expect run_command("--map", input: "memory 6\nnew a:2 b:2\nlink a -> b\ndrop b\nnew c:3\n")
+      == refusal(
+        1,
+        "line 5: there's no room for c, since it needs 3 slots, and reachable objects leave only 2 of the memory's 6 slots",
+      )
+    expect run_command("--map", input: "memory 20\nnew a:8\nnew b:9\n")
+      == refusal(1, "line 3: expected a name and a size from 1 to 8 in 'b:9', as in: new big:3")
+  })
+}
+
 test "whatever fails, the picture is the old one or the new one" with scenarios {
   with_tool(() => check_all_or_nothing("ring.gc -o old.svg"))
 }
