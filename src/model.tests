@@ -3,7 +3,13 @@
 import random
 
 // Both sets are in the order that the script added to them.
-pub data Model { roots: Set<Text> = Set(), links: Set<(Text, Text)> = Set() }
+pub data Model {
+  roots: Set<Text> = Set(),
+  links: Set<(Text, Text)> = Set(),
+  sizes: Map<Text, Int> = Map(),
+}
+
+pub fn Model.slots_for(self, names: [Text]) -> Int { names.sum(name => @sizes[name]) }
 
 pub fn Model.targets(self, name: Str) -> List<Text> {
   @links.keys().filter(((from, _)) => from == name).map(((_, to)) => "{to}")
@@ -20,7 +26,7 @@ fn Model.closure(self, starts: [Text]) -> Set<Text> {
 
 pub fn Model.live(self) -> Set<Text> { @closure(@roots.keys()) }
 
-// The model without its garbage.
+// The model's references, without its garbage.
 pub fn Model.live_part(self) -> Model {
   live = @live()
   Model { roots: @roots, links: Set.of(@links.keys().filter(((from, _)) => live.has(from))) }
@@ -51,13 +57,34 @@ pub fn Model.trapped(self) -> List<Text> {
   @leaked().difference(Set.of(@abandoned_rings().flat_map(ring => ring))).keys().sorted()
 }
 
+// A script has no sizes, or else a mix that's mostly small, with twice the memory to hold them.
+pub type Sizing = unsized | mixed
+
+fn Sizing.draw(self, edit rng: random.Rng, room: Int) -> Int {
+  if self is :unsized { return 1 }
+  largest = if rng.below(4) == 0 { 8 } else { 3 }
+  1 + rng.below(min(largest, room))
+}
+
+fn Model.create(edit self, name: Str, size: Int) -> Text {
+  @roots.add(name)
+  @sizes[name] = size
+  if size == 1 { "new {name}" } else { "new {name}:{size}" }
+}
+
 // Makes a change that a real program could make, and returns it as a line of script.
-fn Model.random_line(edit self, edit rng: random.Rng, size: Int, new_name: Str) -> Text {
+fn Model.random_line(
+  edit self,
+  edit rng: random.Rng,
+  size: Int,
+  sizing: Sizing,
+  new_name: Str,
+) -> Text {
   live = @live().keys()
   choice = rng.below(12)
-  if live.is_empty() or (choice < 3 and live.size < size) {
-    @roots.add(new_name)
-    return "new {new_name}"
+  room = size - @slots_for(live)
+  if live.is_empty() or (choice < 3 and room > 0) {
+    return @create(new_name, sizing.draw(edit rng, room))
   }
 
   (a, b) = (live[rng.below(live.size)], live[rng.below(live.size)])
@@ -89,16 +116,18 @@ fn Sample.add(edit self, line: Str, after: Model) {
   @models.push(after)
 }
 
-fn Sample.tangle(edit self, edit model: Model, edit rng: random.Rng) {
-  var names = List.filled_by(@size, at => "o{at + 1}")
-  for name in names {
-    model.roots.add(name)
-    @add("new {name}", model)
+fn Sample.tangle(edit self, edit model: Model, edit rng: random.Rng, sizing: Sizing) {
+  var names = List<Text>()
+  while model.slots_for(names) < @size {
+    name = "o{names.size + 1}"
+    line = model.create(name, sizing.draw(edit rng, @size - model.slots_for(names)))
+    @add(line, model)
+    names.push(name)
   }
 
-  for _ in 0..2 * @size {
-    at = rng.below(@size)
-    (a, b) = (names[at], names[(at + rng.below(5) - 2).floor_mod(@size)])
+  for _ in 0..2 * names.size {
+    at = rng.below(names.size)
+    (a, b) = (names[at], names[(at + rng.below(5) - 2).floor_mod(names.size)])
     if model.links.add((a, b)) { @add("link {a} -> {b}", model) }
   }
 
@@ -109,11 +138,17 @@ fn Sample.tangle(edit self, edit model: Model, edit rng: random.Rng) {
   }
 }
 
-pub fn random_script(seed: u32, size: SmallMemory, style: Style) -> Sample {
-  var rng = random.new(seed), model = Model {}, sample = Sample { size }
-  if style is :tangled { sample.tangle(edit model, edit rng) }
+pub fn random_script(
+  seed: u32,
+  size: SmallMemory,
+  style: Style,
+  sizing: Sizing = :unsized,
+) -> Sample {
+  var rng = random.new(seed), model = Model {}
+  var sample = Sample { size: if sizing is :mixed { 2 * size } else { size } }
+  if style is :tangled { sample.tangle(edit model, edit rng, sizing) }
   while sample.lines.size < 40 {
-    line = model.random_line(edit rng, size, "o{sample.lines.size + 1}")
+    line = model.random_line(edit rng, sample.size, sizing, "o{sample.lines.size + 1}")
     sample.add(line, model)
   }
 

@@ -2,7 +2,8 @@
 // It works on names, takes the links from the model, and shares no code with the program.
 import ./model { Model }
 
-// A cell is a name, "." if it's free, "-name" if it was just freed, or "@slot" if it forwards.
+// A cell is a name, "." if it's free, "-name" if it was just freed, or "@slot" if it forwards. A
+// larger object has the same in each of its cells.
 pub data State {
   cells: List<Text>,
   area_titles: List<Text> = ["memory"],
@@ -11,6 +12,8 @@ pub data State {
   focus: Size? = none,
   freed: Int = 0,
   moved: Int = 0,
+  longest_run: Int = 0,
+  has_stopped: Bool = false,
 }
 
 // The caption has to contain `words`.
@@ -23,7 +26,6 @@ pub type Replay {
   size: Size,
   state: State,
   area_start: Size = 0,
-  has_stopped: Bool = false,
   moments: List<Moment> = [],
 }
 
@@ -36,9 +38,9 @@ pub fn Replay.new(kind: Kind, size: Size) -> Replay {
 
 // The steps of one line of script, given the model before and after it.
 pub fn Replay.play(edit self, line: Str, before: Model, after: Model) -> List<Moment> {
-  if @has_stopped { return [] }
+  if @state.has_stopped { return [] }
   match line.words().list() {
-    ["new", name] => @create(name, before)
+    ["new", word] => @create(word.cut(':').0, after.sizes[word.cut(':').0], before)
     ["collect"] => @collect(before)
     ["hold", name] => @change("A root now points at {name}", name, "rises", after)
     ["drop", name] => @change("The root that held {name} is dropped", name, "falls", after)
@@ -51,7 +53,9 @@ pub fn Replay.play(edit self, line: Str, before: Model, after: Model) -> List<Mo
 }
 
 fn Replay.show(edit self, words: Str, focus: Size? = none) {
-  @moments.push(Moment { state: State { ..@state, focus }, words })
+  area = @state.area_titles.find_where(title => title is not "spare" | "old area") else 0
+  longest_run = @longest_run(area * @size)
+  @moments.push(Moment { state: State { ..@state, focus, longest_run }, words })
   for edit cell in @state.cells {
     if cell.starts_with("-") { cell = "." }
   }
@@ -64,32 +68,66 @@ fn listed(opening: Str, names: [Text]) -> Text? {
   "{opening}{others}{if others.is_empty() { "" } else { " and " }}{last}."
 }
 
-fn Replay.objects(self) -> List<Text> { @state.cells.filter(cell => cell.starts_with("o")) }
+fn Replay.objects(self) -> List<Text> {
+  Set.of(@state.cells.filter(cell => cell.starts_with("o"))).keys()
+}
 
 fn Replay.slot_of(self, name: Str) -> Size {
   @state.cells.find_where(cell => cell == name) else panic("it isn't in memory")
 }
 
-fn Replay.first_free(self, area_start: Size) -> Size? {
-  area_start + try @state.cells[area_start..area_start + @size].find_where(cell => cell == ".")
+fn Replay.first_fit(self, area_start: Size, length: Int) -> Size? {
+  for start in area_start..area_start + @size - length + 1 {
+    if @state.cells[start..start + length].all(cell => cell == "." or cell.starts_with("-")) {
+      return start
+    }
+  }
+
+  none
+}
+
+fn Replay.longest_run(self, area_start: Size) -> Int {
+  var length = 0
+  while @first_fit(area_start, length + 1) is not none { length += 1 }
+  length
+}
+
+// Returns the slots as a caption should give them.
+fn Replay.fill(edit self, start: Size, length: Int, name: Str) -> Text {
+  for slot in start..start + length { @state.cells[slot] = name }
+  if length == 1 { "slot {start}" } else { "slots {start} to {start + length - 1}" }
+}
+
+fn Replay.overwrite(edit self, name: Str, with_cell: Str) {
+  for edit cell in @state.cells {
+    if cell == name { cell = with_cell }
+  }
 }
 
 fn Replay.free(edit self, name: Str) -> Size {
   slot = @slot_of(name)
-  @state.cells[slot] = "-{name}"
+  @overwrite(name, "-{name}")
   @state.freed += 1
   slot
 }
 
-fn Replay.create(edit self, name: Str, before: Model) {
-  if @first_free(@area_start) is none and @kind is not :counting { @collect(before) }
-  if @first_free(@area_start) is some(slot) {
-    @state.cells[slot] = name
-    @show("{name} takes slot {slot}.")
-  } else {
-    @has_stopped = true
-    @show("Out of memory!")
+fn Replay.create(edit self, name: Str, length: Int, before: Model) {
+  if @first_fit(@area_start, length) is none and @kind is not :counting { @collect(before) }
+  if @first_fit(@area_start, length) is some(start) {
+    slots = @fill(start, length, name)
+    return @show("{name} takes {slots}.")
   }
+
+  @state.has_stopped = true
+  free = @state.cells.count(cell => cell == ".")
+  if free < length { return @show("Out of memory! Garbage has left no ") }
+  figures = "{length} slots needed, {free} free, longest free run {@longest_run(0)}."
+  @show("Out of memory! Fragmentation has left no room for {name}: {figures}")
+}
+
+// The line that --map should give.
+pub fn Replay.map(self) -> Text {
+  "{@kind.name}: {@state.cells[@area_start..@area_start + @size].join(" ")}"
 }
 
 fn Replay.references_to(self, name: Str, model: Model) -> Int {
@@ -150,12 +188,14 @@ fn Replay.copy_survivors(edit self, model: Model) {
   fresh_start = if @area_start == 0 { @size } else { 0 }
   @name_areas("old area", "fresh area")
   @show("pass begins")
-  for name in model.roots { @visit("A root points at", name, fresh_start, none) }
+  for name in model.roots {
+    @visit("A root points at", name, model.sizes[name], fresh_start, none)
+  }
 
   while not @state.queue.is_empty() {
     owner = @state.queue[0]
     for name in model.targets(owner) {
-      @visit("{owner} links to", name, fresh_start, @slot_of(owner))
+      @visit("{owner} links to", name, model.sizes[name], fresh_start, @slot_of(owner))
     }
 
     @state.finished.add(@state.queue.remove(0))
@@ -179,17 +219,17 @@ fn Replay.name_areas(edit self, current: Str, other: Str) {
   @state.area_titles[@area_start / @size] = current
 }
 
-fn Replay.visit(edit self, holder: Str, name: Text, fresh_start: Size, focus: Size?) {
+fn Replay.visit(edit self, holder: Str, name: Text, length: Int, fresh_start: Size, focus: Size?) {
   from = @slot_of(name)
   if not @is_new_to_pass(name) {
     effect = "which has moved already. The arrow follows its forwarding address to slot {from}."
     return @show("{holder} {name}, {effect}", focus)
   }
 
-  to = @first_free(fresh_start) else panic("the survivors fitted in the old area")
-  @state.cells[from] = "@{to}"
-  @state.cells[to] = name
+  to = @first_fit(fresh_start, length) else panic("the survivors fitted in the old area")
+  @overwrite(name, "@{to}")
+  slots = @fill(to, length, name)
   @state.queue.push(name)
   @state.moved += 1
-  @show("{holder} {name}, so {name} moves to slot {to} ", focus)
+  @show("{holder} {name}, so {name} moves to {slots} ", focus)
 }

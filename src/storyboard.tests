@@ -1,6 +1,7 @@
 // The proofs are about the collectors. These tests check the same rules in what the audience is
 // shown, against a model that shares no code with the program.
-import ./model { Model, SmallMemory, Style }
+import ./memory_map
+import ./model { Model, Sizing, SmallMemory, Style }
 import ./replay { Kind, Replay, State }
 
 test "a method that finishes early waits for the others" {
@@ -106,28 +107,61 @@ fn check_leaks(shown: Frame, expected: Model) {
   expect objects_named(warning.cut_text("That also traps").1 else "") == expected.trapped()
 }
 
+// Each object and forwarding address has just as many cells as the script gave it, in one area.
+fn check_wholeness(shown: Frame, expected: Model, area_size: Size) {
+  for area in shown.cells.chunks(area_size) {
+    var owed = 0
+    for cell in area {
+      expect (cell is :continued) == (owed > 0)
+      owed = match cell {
+        :object(occupant) => expected.sizes[occupant.name] - 1
+        :forwarding(name, _) => expected.sizes[name] - 1
+        :continued => owed - 1
+        :free | :just_freed(_, _) => 0
+      }
+    }
+
+    expect owed == 0
+  }
+}
+
 test "every scene of a random script keeps the rules" (seed: u32, size: SmallMemory) {
-  sample = model.random_script(seed, size, each(Style.all))
+  sample = model.random_script(seed, size, each(Style.all), each(Sizing.all))
   (lines, models) = (sample.lines, sample.models)
   scenes = play(script.parse(sample.source()))
-  stopped_at = scenes.first_where(scene => scene.frame(:counting).has_stopped)?.line_number
+  stopped_at = Method.all.map(
+    method => scenes.first_where(scene => scene.frame(method).has_stopped)?.line_number
+  )
   for at, scene in scenes {
     number = scene.line_number else continue
     is_line_done = scenes[at + 1].line_number != number
-    has_made_room = lines[number - 1].starts_with("new") and scenes[at - 1].line_number == number
 
     for method in Method.all {
       shown = scene.frame(method)
       expect shown.usage().used + shown.usage().free
-        == if method is :copying { 2 * size } else { size }
-      if shown.has_stopped { expect method is :counting and shown.usage().free == 0 }
+        == if method is :copying { 2 * sample.size } else { sample.size }
 
       // Until there's room for a new object, things are as they were before its line.
-      played = if shown.has_stopped { stopped_at else number } else { number }
+      played = if shown.has_stopped { stopped_at[Int(method)] else number } else { number }
       lacks_room = lines[played - 1].starts_with("new") and not names_in(shown).has("o{played}")
       expected = models[if lacks_room { played - 1 } else { played }]
       live = expected.live()
 
+      check_wholeness(shown, expected, sample.size)
+      if shown.has_stopped {
+        needed = models[played].sizes["o{played}"]
+        expect method is not :copying
+        expect not shown.cells
+          .map(cell => if cell is :free { "." } else { "x" })
+          .join("")
+          .contains(".".repeat(needed))
+      }
+
+      has_collected = lines[played - 1] == "collect"
+        or scenes.any(
+          other => other.line_number == played
+            and other.frame(method).caption.contains("pass begins")
+        )
       expect read_back(shown).live_part() == expected.live_part()
       expect read_back(shown).links == expected.links_among(names_in(shown))
       expect shown.occupants().all(occupant => occupant.is_reachable == live.has(occupant.name))
@@ -135,28 +169,36 @@ test "every scene of a random script keeps the rules" (seed: u32, size: SmallMem
         check_counts(shown)
         check_leaks(shown, expected)
         if is_line_done { expect names_in(shown) == live.union(expected.leaked()) }
-      } else if is_line_done and (lines[number - 1] == "collect" or has_made_room) {
-        expect names_in(shown) == live and shown.usage().used == live.size
+      } else if is_line_done and has_collected {
+        expect names_in(shown) == live and shown.usage().used == expected.slots_for(live.keys())
       }
     }
   }
 }
 
 fn state_of(shown: Frame) -> State {
+  var cells: List<Text> = List.filled(shown.cells.size, ".")
+  for first, cell in shown.cells {
+    (text, size) = match cell {
+      :free | :continued => continue
+      :just_freed(name, size) => ("-{name}", size)
+      :forwarding(_, to) => ("@{to}", shown.occupant(to).size)
+      :object(occupant) => ("{occupant.name}", occupant.size)
+    }
+
+    for slot in first..first + size { cells[slot] = text }
+  }
+
   State {
-    cells: shown.cells.map(cell => match cell {
-      :free => "."
-      :continued => "="
-      :just_freed(name, _) => "-{name}"
-      :forwarding(_, to) => "@{to}"
-      :object(occupant) => "{occupant.name}"
-    }),
+    cells,
     area_titles: shown.area_titles,
     queue: shown.queue.map(cell => "{shown.occupant(cell).name}"),
     finished: names_with(shown, :kept),
     focus: shown.focus,
     freed: shown.totals.freed,
     moved: shown.totals.moved,
+    longest_run: shown.longest_free_run(),
+    has_stopped: shown.has_stopped,
   }
 }
 
@@ -169,18 +211,23 @@ test "slots, work queues, totals and captions follow a plain version of each met
   seed: u32,
   size: SmallMemory,
 ) {
-  sample = model.random_script(seed, size, each(Style.all))
+  sample = model.random_script(seed, size, each(Style.all), each(Sizing.all))
   scenes = play(script.parse(sample.source()))
   for (method, kind) in [
     (Method.counting, Kind.counting),
     (:marking, :marking),
     (:copying, :copying),
   ] {
-    var plain = Replay(kind, size), latest = replay.Moment { state: State { cells: [] }, words: "" }
+    var plain = Replay(kind, sample.size)
+    var latest = replay.Moment { state: State { cells: [] }, words: "" }
+    var ending = ""
     for at, line in sample.lines {
       moments = plain.play(line, sample.models[at], sample.models[at + 1])
       steps = scenes.filter(scene => scene.line_number == at + 1)
       expect steps.size >= max(moments.size, 1)
+      if moments.any(moment => moment.state.has_stopped) {
+        ending = " (out of memory at line {at + 1})"
+      }
 
       for step, scene in steps {
         // A method with no steps left goes on showing its last.
@@ -191,6 +238,8 @@ test "slots, work queues, totals and captions follow a plain version of each met
         expect shown.caption.contains(latest.words)
       }
     }
+
+    expect memory_map.text(scenes).lines()[Int(method)] == plain.map() + ending
   }
 }
 
@@ -198,7 +247,7 @@ test "a step is routine just when every method that's running simply does as the
   seed: u32,
   size: SmallMemory,
 ) {
-  sample = model.random_script(seed, size, each(Style.all))
+  sample = model.random_script(seed, size, each(Style.all), each(Sizing.all))
   scenes = play(script.parse(sample.source()))
   for at, scene in scenes {
     number = scene.line_number else continue
@@ -228,4 +277,16 @@ test "the random scripts fill the memory, so that a pass begins and counting sto
   frames = play(script.parse(sample.source())).flat_map(scene => copy scene.frames[..])
   expect frames.any(shown => shown.caption.starts_with("There's no slot"))
   expect frames.any(shown => shown.has_stopped)
+}
+
+test "the random scripts with sizes stop counting for either reason, and marking too" {
+  ends = List.filled_by(20, seed => {
+    scenes =
+      play(script.parse(model.random_script(u32(seed), 5, Style.all[seed % 2], :mixed).source()))
+    scenes[scenes.size - 1]
+  })
+
+  expect ends.any(end => end.frame(:counting).caption.contains("Garbage has left no room"))
+  expect ends.any(end => end.frame(:counting).caption.contains("Fragmentation"))
+  expect ends.any(end => end.frame(:marking).caption.contains("Fragmentation"))
 }
