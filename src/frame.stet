@@ -96,6 +96,15 @@ pub fn Frame.name_at(self, cell: Size) -> Str {
   if @cells[cell] is :forwarding(name, _) { name } else { @occupant(cell).name }
 }
 
+// How many slots are covered by what starts at this cell.
+pub fn Frame.size_at(self, cell: Size) -> ObjectSize {
+  match @cells[cell] {
+    :just_freed(_, size) => size
+    :forwarding(_, to) => @occupant(to).size
+    else => @occupant(cell).size
+  }
+}
+
 pub fn Frame.enqueue(edit self, slot: Size) {
   @queue.push(slot)
   @occupant(slot).status = :queued

@@ -2,6 +2,7 @@
 // it's in, an arrow by what its ends touch, and a color by the legend.
 import ./viewer { Shape, Viewer }
 
+// A box is read in its first slot, and a later one that it covers is read as "|".
 pub data Panel {
   slots: List<Text>,   // In the order of their numbers, as in "a 2 (reachable)", or "" if empty.
   arrows: List<Text>,  // Sorted, as in "0 → 1 (reachable)" and "root → 0".
@@ -94,18 +95,17 @@ pub fn Audience.panel(self, page: [Shape], heading: Str) -> Panel {
   boxes = shapes.filter(shape => shape.classes.has("box"))
   expect boxes.all(box => tray.covers(box.x, box.y) or slots.any(slot => slot.covers(box.x, box.y)))
 
+  expect not boxes.any(box => addresses.any(number => box.covers(number.x, number.y)))
+
   rail = only(shapes.filter(shape => shape.is_a("rect", "rail")))
   arrows = shapes.filter(shape => shape.is_a("path", "arrow"))
   rings = shapes.filter(shape => shape.is_a("rect", "focus"))
   bars = shapes.filter(shape => shape.is_a("rect", "bar") and shape.width > 0)
   Panel {
-    slots: slots.map(slot => @box(inside(boxes, slot))),
+    slots: slots.map(slot => @box(boxes, slot)),
     arrows: arrows.map(arrow => @arrow(arrow, rail, slots)).sorted(),
     area_titles: texts(left_to_right(shapes), "middle").filter(text => text != "roots"),
-    focus: rings.map(
-      ring => slots.find_where(slot => ring.covers(slot.x, slot.y))
-        else panic("it's around no slot")
-    ),
+    focus: rings.flat_map(ring => slots_within(slots, ring)),
     queue_title: only(texts(shapes, "label").filter(text => text.starts_with("work queue"))),
     queue: texts(left_to_right(inside(boxes, tray)), "name"),
     bars: bars.map(bar => @bar(bar, meter, slots.size)),
@@ -115,8 +115,25 @@ pub fn Audience.panel(self, page: [Shape], heading: Str) -> Panel {
   }
 }
 
-fn Audience.box(self, shapes: [Shape]) -> Text {
-  if shapes.is_empty() { return "" }
+fn slots_within(slots: [Shape], ring: Shape) -> List<Size> {
+  var found = List<Size>()
+  for number, slot in slots {
+    if ring.covers(slot.x, slot.y) and ring.covers(slot.x + slot.width, slot.y + slot.height) {
+      found.push(number)
+    }
+  }
+
+  if found.is_empty() { panic("it's around no slot") }
+  found
+}
+
+fn Audience.box(self, boxes: [Shape], slot: Shape) -> Text {
+  shapes = inside(boxes, slot)
+  covering = boxes.count(
+    box => box.covers(slot.x + slot.width / 2, slot.y + slot.height * 3 / 4) and box.tag == "rect"
+  )
+  if shapes.is_empty() { return "|".repeat(covering) }
+  expect covering == 1
   words = texts(shapes, "name") + texts(shapes, "badge")
   words.join(" ") + @meaning(only(shapes.filter(shape => shape.tag == "rect")))
 }

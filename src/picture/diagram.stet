@@ -2,6 +2,7 @@
 // Links run down the right of a column and up its left, so that a ring looks like one.
 import markup
 import ../frame { Frame, Occupant, Status }
+import ../memory { ObjectSize }
 import ./film { Layer, Sprite }
 import ./lettering
 
@@ -66,10 +67,11 @@ pub fn Diagram.sprites(self, frame: Frame) -> List<Sprite> {
     at = @anchor(cell)
     match content {
       :free | :continued => {}
-      :just_freed(name, _) =>
-        sprites.push(@drawing("remains {cell}", :back, at, box("freed", name, "✕")))
+      :just_freed(name, size) =>
+        sprites.push(@drawing("remains {cell}", :back, at, box("freed", name, "✕", size)))
       :forwarding(name, to) => {
-        sprites.push(@drawing("remains {cell}", :back, at, box("forwarding", "→ slot {to}", none)))
+        stub = box("forwarding", "→ slot {to}", none, frame.size_at(cell))
+        sprites.push(@drawing("remains {cell}", :back, at, stub))
         sprites.push(@arrow("forwarding {name}", "forwarding", @across(cell, to, -port_offset)))
       }
       :object(occupant) => {
@@ -81,7 +83,7 @@ pub fn Diagram.sprites(self, frame: Frame) -> List<Sprite> {
 
   for root in frame.roots { sprites.push(@root_arrow(frame, root)) }
   if frame.focus is some(cell) {
-    sprites.push(@drawing("focus", :front, @anchor(cell), focus_outline()))
+    sprites.push(@drawing("focus", :front, @anchor(cell), focus_outline(frame.size_at(cell))))
   }
 
   sprites
@@ -101,12 +103,24 @@ table box_class(status: Status, is_reachable: Bool) -> Str {
 
 fn object_box(occupant: Occupant) -> Html {
   badge: Text? = if occupant.status is :kept { "✓" } else { occupant.count.map(count => "{count}") }
-  box(box_class(occupant.status, occupant.is_reachable), occupant.name, badge)
+  box(box_class(occupant.status, occupant.is_reachable), occupant.name, badge, occupant.size)
 }
 
-fn box(class: Str, name: Str, badge: Text?) -> Html {
-  var inside: Html =
-    "<rect x='{box_left}' y='{-box_height / 2}' width='{box_width}' height='{box_height}' rx='5'/>"
+// How far a box reaches below its first slot.
+fn overhang(size: ObjectSize) -> Int { (size - 1) * slot_pitch }
+
+// The name and the badge are in the first slot, where the arrows arrive.
+fn box(class: Str, name: Str, badge: Text?, size: ObjectSize) -> Html {
+  (top, height) = (-box_height / 2, box_height + overhang(size))
+
+  // The freed class draws no outline, since a slot's own will do. Several slots need one to join
+  // them.
+  var inside: Html = if class == "freed" and size > 1 {
+    "<rect x='{box_left}' y='{top}' width='{box_width}' height='{height}' rx='5' style='stroke: currentColor; fill: #fafafa'/>"
+  } else {
+    "<rect x='{box_left}' y='{top}' width='{box_width}' height='{height}' rx='5'/>"
+  }
+
   reserved = if badge is none { 0 } else { badge_width }
   inside.add(lettering.name(name, box_middle - reserved / 2, 0, 18, box_width - reserved - 10))
   if badge is some(text) {
@@ -117,8 +131,8 @@ fn box(class: Str, name: Str, badge: Text?) -> Html {
   "<g class='box {class}'>{inside}</g>"
 }
 
-fn focus_outline() -> Html {
-  "<rect class='focus' x='-1' y='{-slot_height / 2 - 1}' width='{slot_width + 2}' height='{slot_height + 2}' rx='8'/>"
+fn focus_outline(size: ObjectSize) -> Html {
+  "<rect class='focus' x='-1' y='{-slot_height / 2 - 1}' width='{slot_width + 2}' height='{slot_height + 2 + overhang(size)}' rx='8'/>"
 }
 
 fn Diagram.arrow(self, key: Str, class: Str, curve: [Point]) -> Sprite {

@@ -1,7 +1,7 @@
 import codec
 import sha256
 import ../frame { Frame, Occupant }
-import ../model { SmallMemory, Style }
+import ../model { Sizing, SmallMemory, Style }
 import ./audience { Audience, Panel }
 import ./viewer { Shape, Viewer }
 
@@ -125,8 +125,9 @@ test "each step of the animation comes to rest as the still of that step" (
   seed: u32,
   size: SmallMemory,
   style: Style,
+  sizing: Sizing,
 ) {
-  parsed = script.parse(model.random_script(seed, size, style).source())
+  parsed = script.parse(model.random_script(seed, size, style, sizing).source())
   scenes = storyboard.play(parsed)
   animation = Viewer(draw(parsed, scenes, 1.0))
   steps = animation.steps()
@@ -147,8 +148,15 @@ fn legend_meaning(occupant: Occupant) -> Str {
   }
 }
 
+fn expected_size(shown: Frame, first: Size) -> Int {
+  if shown.cells[first] is :just_freed(_, size) { return size }
+  var end = first + 1
+  while shown.cells.get(end) is some(:continued) { end += 1 }
+  end - first
+}
+
 fn expected_slots(shown: Frame) -> List<Text> {
-  shown.cells.map(cell => match cell {
+  var slots: List<Text> = shown.cells.map(cell => match cell {
     :free | :continued => ""
     :just_freed(name, _) => "{name} ✕"
     :forwarding(_, to) => "→ slot {to} (forwarding address)"
@@ -157,6 +165,13 @@ fn expected_slots(shown: Frame) -> List<Text> {
       "{occupant.name}{count}{if occupant.status is :kept { " ✓" } else { "" }} ({legend_meaning(occupant)})"
     }
   })
+
+  for first, cell in shown.cells {
+    if cell is :free | :continued { continue }
+    for later in first + 1..first + expected_size(shown, first) { slots[later] = "|" }
+  }
+
+  slots
 }
 
 fn expected_arrows(shown: Frame, area_size: Size) -> List<Text> {
@@ -195,13 +210,18 @@ fn expected_panel(method: Method, shown: Frame, area_size: Size) -> Panel {
   }
 
   size = shown.cells.size
-  used = shown.occupants().size + shown.cells.count(cell => cell is :forwarding(_, _))
-  garbage = shown.occupants().count(occupant => not occupant.is_reachable)
+  used = shown.occupants().sum(occupant => occupant.size)
+    + shown.cells.sum(cell => if cell is :forwarding(_, to) { shown.occupant(to).size } else { 0 })
+  garbage = shown.occupants().filter(occupant => not occupant.is_reachable)
   slots = expected_slots(shown)
 
   // The meter calls just as many slots kept by mistake as the boxes do.
-  live_end = used - garbage
-  leaked_end = live_end + slots.count(slot => slot.ends_with("(kept by mistake)"))
+  live_end = used - garbage.sum(occupant => occupant.size)
+  var leaked_end = live_end
+  for first, slot in slots {
+    if slot.ends_with("(kept by mistake)") { leaked_end += expected_size(shown, first) }
+  }
+
   var bars = List<Text>()
   if live_end > 0 { bars.push("0..{live_end} (reachable)") }
   if leaked_end > live_end { bars.push("{live_end}..{leaked_end} (kept by mistake)") }
@@ -211,13 +231,17 @@ fn expected_panel(method: Method, shown: Frame, area_size: Size) -> Panel {
     slots,
     arrows: expected_arrows(shown, area_size),
     area_titles: shown.area_titles,
-    focus: if shown.focus is some(cell) { [cell] } else { [] },
+    focus: if shown.focus is some(cell) {
+      List.filled_by(expected_size(shown, cell), at => cell + at)
+    } else {
+      []
+    },
     queue_title: expected_labels(method).1,
     queue,
     bars,
     figures: [
       "{used} used + {size - used} free = {size.with_noun("slot", "slots")}",
-      "freed {shown.totals.freed} · moved {shown.totals.moved} · garbage kept {garbage}",
+      "freed {shown.totals.freed} · moved {shown.totals.moved} · garbage kept {garbage.size}",
     ],
     caption: shown.caption,
     warning: shown.warning else "",
@@ -244,8 +268,9 @@ test "at each step of a random script, each panel shows all of its method's fram
   seed: u32,
   size: SmallMemory,
   style: Style,
+  sizing: Sizing,
 ) {
-  check_panels(model.random_script(seed, size, style).source())
+  check_panels(model.random_script(seed, size, style, sizing).source())
 }
 
 const examples = embed "../../examples/"
@@ -256,6 +281,10 @@ test "so do the panels of the examples" {
 
 test "so do panels whose queues are too long to show" {
   check_panels("new a b c d e f g h i j\ncollect")
+}
+
+test "a larger object that was just freed has an outline that can be seen" {
+  expect svg_of("new a:2\ndrop a").contains("height='86' rx='5' style='stroke: currentColor;")
 }
 
 // The start of each picture's SHA-256, from the last build in which every object took one slot.
