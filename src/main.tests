@@ -231,6 +231,42 @@ test "objects that are numbered at the end can be told apart" with scenarios {
   })
 }
 
+test "what the audience sees when there are enough free slots, but too few together"
+    with scenarios {
+  with_tool(() => {
+    source = "memory 6\nnew a:2 b c:2 d\ndrop a c\nnew big:3\n"
+    expect run_command("--step 17 -o holes.svg", input: source) == CommandResult {}
+    still = Viewer(read_file("holes.svg") else "")
+    (audience, page) = (Audience(still), still.without_animation())
+
+    for (heading, count) in [("Reference counting", " 1"), ("Mark and sweep", "")] {
+      stopped = audience.panel(page, heading)
+      expect stopped.slots == ["", "", "b{count} (reachable)", "", "", "d{count} (reachable)"]
+      expect stopped.caption.starts_with("Out of memory! Fragmentation ")
+      expect stopped.caption.contains("3 slots needed, 4 free, longest free run 2.")
+      expect stopped.figures
+        == ["2 used + 4 free = 6 slots", "freed 2 · moved 0 · garbage kept 0", "longest free run 2"]
+    }
+
+    copying = audience.panel(page, "Copying")
+    expect copying.slots[6..] == ["b (reachable)", "d (reachable)", "big (reachable)", "|", "|", ""]
+    expect copying.arrows == ["root → 6", "root → 7", "root → 8"]
+    expect copying.caption == "big takes slots 8 to 10."
+    expect copying.figures
+      == ["5 used + 7 free = 12 slots", "freed 2 · moved 2 · garbage kept 0", "longest free run 1"]
+  })
+}
+
+test "the meter's bar counts slots, and its garbage kept counts objects" with scenarios {
+  with_tool(() => {
+    animation = Viewer(run_command("", input: "new a:2 b:3\nlink b -> b\ndrop b").stdout)
+    counting = Audience(animation).panel(animation.without_animation(), "Reference counting")
+    expect counting.bars == ["0..2 (reachable)", "2..5 (kept by mistake)"]
+    expect counting.figures
+      == ["5 used + 0 free = 5 slots", "freed 0 · moved 0 · garbage kept 1", "longest free run 0"]
+  })
+}
+
 fn expect_map(source: Str, rows: [Str]) {
   with_tool(() => {
     expect run_command("--map", input: source) == CommandResult { stdout: rows.join("\n") + "\n" }

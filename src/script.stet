@@ -64,6 +64,10 @@ pub fn parse(source: Str) -> Script {
   }
 }
 
+pub fn Script.has_large_object(self) -> Bool {
+  @lines.any(line => line.actions.any(action => slots_taken(action) > 1))
+}
+
 // `lines` knows LF and CR LF, but not the lone CR of classic Mac OS.
 fn with_lf_endings(source: Str) -> Text { source.replace("\r\n", "\n").replace("\r", "\n") }
 

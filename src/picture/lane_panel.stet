@@ -11,13 +11,14 @@ const heading_height = 42
 const arc_room = 72
 const queue_height = 62
 const meter_height = 64
+const meter_pitch = 21
 const caption_font = Font.prose(16)
 const caption_pitch = 21
 const warning_padding = 9
 const chip_width = 62
 const chip_pitch = chip_width + 4
 
-pub data LanePanel { method: Method, left: Int, top: Int, memory_size: Size }
+pub data LanePanel { method: Method, left: Int, top: Int, memory_size: Size, shows_free_run: Bool }
 
 pub table width(method: Method) -> Int {
   :counting or :marking => 360
@@ -27,7 +28,10 @@ pub table width(method: Method) -> Int {
 fn LanePanel.inner_width(self) -> Int { width(@method) - 2 * padding }
 fn LanePanel.queue_top(self) -> Int { @top + heading_height + diagram.height(@memory_size) }
 fn LanePanel.meter_top(self) -> Int { @queue_top() + queue_height }
-fn LanePanel.caption_top(self) -> Int { @meter_top() + meter_height }
+
+fn LanePanel.caption_top(self) -> Int {
+  @meter_top() + meter_height + if @shows_free_run { meter_pitch } else { 0 }
+}
 
 fn LanePanel.diagram(self) -> Diagram {
   right_area = @left + width(@method) - arc_room - slot_width
@@ -119,13 +123,20 @@ fn LanePanel.meter(self, frame: Frame) -> Html {
   live_end = @inner_width() * live / size
   leaked_end = @inner_width() * (live + usage.leaked) / size
   used_end = @inner_width() * usage.used / size
-  """
+  var drawing: Html = """
     <rect class='bar live' width='{live_end}' height='10'/>
     <rect class='bar leaked' x='{live_end}' width='{leaked_end - live_end}' height='10'/>
     <rect class='bar garbage' x='{leaked_end}' width='{used_end - leaked_end}' height='10'/>
     <text class='figures' y='31'>{usage.used} used + {usage.free} free = {size.with_noun("slot", "slots")}</text>
     <text class='label' y='52'>freed {frame.totals.freed} · moved {frame.totals.moved} · garbage kept {frame.garbage_count()}</text>
     """
+  if @shows_free_run {
+    drawing.add(
+      "<text class='label' y='{52 + meter_pitch}'>longest free run {frame.longest_free_run()}</text>"
+    )
+  }
+
+  drawing
 }
 
 fn LanePanel.caption_rows(self, frame: Frame) -> List<Text> {

@@ -3,7 +3,14 @@ import ../script
 // The words and numbers in the drawings whose keys contain `part`, for each scene.
 fn words_shown(source: Str, method: Method, part: Str) -> List<Text> {
   parsed = script.parse(source)
-  panel = LanePanel { method, left: 0, top: 0, memory_size: parsed.memory_size }
+  panel = LanePanel {
+    method,
+    left: 0,
+    top: 0,
+    memory_size: parsed.memory_size,
+    shows_free_run: parsed.has_large_object(),
+  }
+
   storyboard.play(parsed).map(scene => {
     var words = List<Text>()
     for sprite in panel.sprites(scene.frame(method)) {
@@ -32,6 +39,12 @@ test "the meter adds up, and says what was freed, moved and kept" {
   )
   expect words_shown("memory 4\nnew a b\nlink a -> a\ndrop a\ncollect", method, "meter").last()
     == expected
+}
+
+test "the meter gives the longest free run at every step, just if some object is larger" {
+  (size, method) = (each(1, 2), each(Method.all))
+  meters = words_shown("new a\ncollect\nnew b:{size}", method, "meter")
+  expect meters.all(meter => meter.contains("longest free run") == (size > 1))
 }
 
 test "a ring's warning stays up from when it's abandoned" {

@@ -90,7 +90,14 @@ fn Page.new(script: Script, scenes: [Scene]) -> Page {
 
   var panels = List<LanePanel>(), left = margin + listing.width + gap, bottom = top
   for method in Method.all {
-    panel = LanePanel { method, left, top, memory_size: script.memory_size }
+    panel = LanePanel {
+      method,
+      left,
+      top,
+      memory_size: script.memory_size,
+      shows_free_run: script.has_large_object(),
+    }
+
     for scene in scenes { bottom = max(bottom, panel.bottom(scene.frame(method))) }
     panels.push(panel)
     left += lane_panel.width(method) + gap

@@ -202,7 +202,7 @@ table expected_labels(method: Method) -> (Str, Str) {
   :copying  => ("Copying", "work queue: moved, links not yet updated")
 }
 
-fn expected_panel(method: Method, shown: Frame, area_size: Size) -> Panel {
+fn expected_panel(method: Method, shown: Frame, area_size: Size, has_sizes: Bool) -> Panel {
   queue_room = if method is :copying { 8 } else { 5 }
   var queue = shown.queue.map(cell => "{shown.occupant(cell).name}")
   if queue.size > queue_room {
@@ -227,6 +227,12 @@ fn expected_panel(method: Method, shown: Frame, area_size: Size) -> Panel {
   if leaked_end > live_end { bars.push("{live_end}..{leaked_end} (kept by mistake)") }
   if used > leaked_end { bars.push("{leaked_end}..{used} (unreachable)") }
 
+  var figures: List<Text> = [
+    "{used} used + {size - used} free = {size.with_noun("slot", "slots")}",
+    "freed {shown.totals.freed} · moved {shown.totals.moved} · garbage kept {garbage.size}",
+  ]
+  if has_sizes { figures.push("longest free run {shown.longest_free_run()}") }
+
   Panel {
     slots,
     arrows: expected_arrows(shown, area_size),
@@ -239,10 +245,7 @@ fn expected_panel(method: Method, shown: Frame, area_size: Size) -> Panel {
     queue_title: expected_labels(method).1,
     queue,
     bars,
-    figures: [
-      "{used} used + {size - used} free = {size.with_noun("slot", "slots")}",
-      "freed {shown.totals.freed} · moved {shown.totals.moved} · garbage kept {garbage.size}",
-    ],
+    figures,
     caption: shown.caption,
     warning: shown.warning else "",
   }
@@ -256,10 +259,11 @@ fn check_panels(source: Str) {
   (audience, steps) = (Audience(animation), animation.steps())
   expect steps.size == scenes.size
 
+  has_sizes = parsed.lines.any(line => line.text.has(':'))
   for at, scene in scenes {
     for method in Method.all {
       expect audience.panel(steps[at], expected_labels(method).0)
-        == expected_panel(method, scene.frame(method), parsed.memory_size)
+        == expected_panel(method, scene.frame(method), parsed.memory_size, has_sizes)
     }
   }
 }
