@@ -6,6 +6,7 @@ Plays one short script under reference counting, mark and sweep, and copying col
     tmp/main examples/ring.gc -o ring.svg
     tmp/main examples/sharing.gc --speed 2 -o sharing.svg
     tmp/main examples/ring.gc --step 27 -o slide.svg    # one step, as a still
+    tmp/main examples/fragmentation.gc --map            # the memory at the end, as text
 
 With no file it reads standard input, and with no `-o` it prints. It exits with 1 for a mistake in the script, whose line it names, and with 2 for a bad option or file.
 
@@ -22,20 +23,35 @@ With no file it reads standard input, and with no `-o` it prints. It exits with 
 | Line | What it does |
 |-|-|
 | `new a b` | Makes objects, each held by a root: a reference from the program itself. |
+| `new a big:3` | Makes a with one slot, and big with three. A size is 1 to 8, and only `new` takes one. |
 | `link a -> b -> c` | Links a to b, and b to c. |
 | `unlink a -> b` | Cuts links, from left to right. |
 | `drop a b` | Drops the roots that hold these objects. |
 | `hold a b` | Gives reachable objects a root again. |
-| `collect` | Runs a marking pass and a copying pass. So does a `new` when the memory is full. |
+| `collect` | Runs a marking pass and a copying pass. A `new` runs one for a method that has no free run to fit it. |
 | `say WORDS` | Shows these words above the panels, until the next `say`. |
 | `title WORDS` | Names the picture. |
-| `memory 8` | Sets the number of slots, from 1 to 1000. Copying gets two areas of this size. Without it, there's a slot for every object in the script, however many. About 7 suit a 16:9 slide. |
+| `memory 8` | Sets the number of slots, from 1 to 1000. Copying gets two areas of this size. Without it, it's the sum of all the objects' sizes, however large. About 7 suit a 16:9 slide. |
 
 `unlink a -> b -> c` is refused if one cut leaves the next one's objects unreachable, as it does when only a leads to b. Cutting the far link first, on its own line, works: `unlink b -> c`, and then `unlink a -> b`.
 
 A name that's too long for its box or its place in a queue shrinks, and then loses its middle, as in `list…de_1`. So long names that differ only in the middle may still look alike. Captions have the whole name.
 
 Titles, narration and captions wrap by estimated widths, since the viewer chooses the font. An unusually wide font can still overrun the page or a panel, and so can a row that's mostly letters wider than a `W`, such as `Ю`.
+
+## Sizes and fragmentation
+
+An object takes the start of the first run of free slots that's long enough. If there's none, marking and copying run a pass. Copying packs the survivors together, so then it always has room. Counting and marking never move anything, so they can have enough free slots but too few together. Such a method is shown as out of memory, and plays no more of the script, while the others go on. `examples/fragmentation.gc` shows this. A script is refused if its reachable objects and a new one together exceed the memory.
+
+Used, free and the meter's bar count slots. Freed, moved and garbage kept count objects. If any object is larger than one slot, each meter also gives its longest free run. Copying's is within the area in use, or the fresh one during a pass.
+
+For an answer key, `--map` gives the memory at the script's end in place of the picture. It obeys `-o`, and can't be used with `--step`.
+
+    counting: . . user . . session (out of memory at line 14)
+    marking: . . user . . session (out of memory at line 14)
+    copying: user session video video video .
+
+Each slot has its object's whole name, or `.` if it's free. Copying gives only its area in use, and a method that stopped gives its memory as it was then.
 
 ## What's proved
 

@@ -1,10 +1,11 @@
 import ../script
 import ../storyboard
 
-const examples: [Str; 3] = [ring, sharing, out_of_memory]
+const examples: [Str; 4] = [ring, sharing, out_of_memory, fragmentation]
 const ring: Str = embed "../../examples/ring.gc"
 const sharing: Str = embed "../../examples/sharing.gc"
 const out_of_memory: Str = embed "../../examples/out-of-memory.gc"
+const fragmentation: Str = embed "../../examples/fragmentation.gc"
 
 fn is_on_edge(box: Sprite, x: Int, y: Int) -> Bool {
   (x == box.pose[0] or x == box.pose[0] + slot_width) and (y - box.pose[1]).abs() < slot_height / 2
@@ -27,7 +28,7 @@ fn leads_to(sprites: [Sprite], name: Str, x: Int, y: Int) -> Bool {
 }
 
 test "while objects move, each reference has an arrow that stays on its boxes" {
-  parsed = script.parse(examples[each(0..3)])
+  parsed = script.parse(examples[each(0..4)])
   layout = Diagram {
     key: "test",
     top: 0,

@@ -291,6 +291,11 @@ test "a larger object that was just freed has an outline that can be seen" {
   expect svg_of("new a:2\ndrop a").contains("height='86' rx='5' style='stroke: currentColor;")
 }
 
+fn example(name: Str) -> Text {
+  (_, source) = examples.first_where(file => file.0 == name) else panic("it's missing")
+  source.utf8_lossy()
+}
+
 // The start of each picture's SHA-256, from the last build in which every object took one slot.
 test "a script without sizes gives the same picture as it always has" {
   (name, digest) = each(
@@ -298,8 +303,15 @@ test "a script without sizes gives the same picture as it always has" {
     ("ring.gc", "764b80834064d0db"),
     ("sharing.gc", "104087c4eef9ca81"),
   )
-  (_, source) = examples.first_where(example => example.0 == name) else panic("it's missing")
-  expect codec.hex(sha256.sha256(svg_of(source.utf8_lossy()))).starts_with(digest)
+  expect codec.hex(sha256.sha256(svg_of(example(name)))).starts_with(digest)
+}
+
+test "the example of fragmentation fits a 16:9 slide, and only copying gets to its end" {
+  parsed = script.parse(example("fragmentation.gc"))
+  scenes = storyboard.play(parsed)
+  expect Page(parsed, scenes).footer_top + footer_height <= 900
+  expect scenes[scenes.size - 1].frames.map(shown => shown.caption.contains("Fragmentation"))
+    == [true, true, false]
 }
 
 type StemLength = Int where 1 <= it <= 24
