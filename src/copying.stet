@@ -1,5 +1,9 @@
 // Cheney's copying collector: move what's reachable to a fresh area, and abandon the old one.
-import ./memory { Memory, Object, is_address, is_free_run, links_of, size_at }
+part proofs/copying
+
+import ./memory {
+  Memory, Object, is_address, is_free_run, links_of, nothing_dangles, nothing_overlaps, size_at,
+}
 import ./reach { is_reachable }
 
 // A root or a link that pointed at `from` in the old area now points at `to` in the fresh one.
@@ -91,7 +95,10 @@ pub fn collect(memory: Memory, watch: fn(Step, Pass)) -> Copied {
   }
 
   proof all_reachable_moved(memory, pass)
-  Copied { memory: Memory.of(pass.fresh_area(), pass.roots), forwarding: pass.moves.forwarding }
+  proof moved_size_is_reachable_size(memory, pass.moves.forwarding)
+  slots = pass.fresh_area(memory)
+  proof copies_are_sound(memory, pass.moves, slots, pass.roots)
+  Copied { memory: Memory.of(slots, pass.roots), forwarding: pass.moves.forwarding }
 }
 
 // Only the prover uses this. On `collect`, the claim would cover the drawing in `watch` too.
@@ -151,25 +158,70 @@ fn Moves.redirect(edit self, memory: Memory, from: Size) -> Redirect {
   @end += memory.object(from).size
   @origins.push(from)
   @forwarding[from] = to
+  proof one_more_moved(memory, old @forwarding, @forwarding, from)
+  proof moved_objects_fit(memory, @forwarding)
   Redirect { from, to, is_first: true }
 }
 
-fn Pass.fresh_area(self) -> List<Object?> {
-  var slots: List<Object?> = List.filled(@moves.forwarding.size, none)
-  for at, object in @scanned { slots[@moves.destination(at)] = object }
+fn Pass.fresh_area(self, memory: Memory) -> List<Object?> {
+  proved require is_consistent(@moves, memory) and has_true_copies(@moves, @scanned, memory)
+  proved require @scanned.size == @moves.origins.size
+  claim has_only_copies(result, @moves.forwarding, memory)
+  claim every forward in @moves.forwarding {
+    if forward is some(to) { is_address(result, to) }
+  }
+
+  var slots: List<Object?> = List.filled(memory.slots.size, none)
+  for at, object in @scanned {
+    invariant has_only_copies(slots, @moves.forwarding, memory)
+    invariant every done in 0..at {
+      @moves.forwarding[@moves.origins[done]] is some(to) and is_address(slots, to)
+    }
+
+    slots[@moves.destination(at)] = object
+  }
+
   slots
 }
 
-// The two tables are each other's inverse, and only reachable objects are in them.
+// The two tables have the same objects, and only reachable ones, packed without gaps.
 spec fn is_consistent(moves: Moves, memory: Memory) -> Bool {
   moves.forwarding.size == memory.slots.size
     and moves.origins.size == moves.forwarding.count(to => to is not none)
-    and (every to, from in moves.origins {
-      is_address(memory.slots, from) and is_reachable(memory, from) and moves.forwarding[from] == to
+    and moves.end == moved_size(memory, moves.forwarding)
+    and moves.end <= memory.slots.size
+    and (every from in moves.origins {
+      is_address(memory.slots, from) and moves.forwarding[from] is not none
     })
-    and every from, forward in moves.forwarding {
-      if forward is some(to) { to < moves.origins.size and moves.origins[to] == from }
+    and (every from, forward in moves.forwarding {
+      if forward is some(to) {
+        is_address(memory.slots, from)
+          and is_reachable(memory, from)
+          and moves.origins.has(from)
+          and to + size_at(memory.slots, from) <= moves.end
+      }
+    })
+    and are_apart(moves.forwarding, memory)
+}
+
+spec fn moved_size(memory: Memory, forwarding: [Size?]) -> Int {
+  opaque
+  range_list(0, memory.slots.size).sum(slot => if forwarding.get(slot) is some(some(_)) {
+    size_at(memory.slots, slot)
+  } else {
+    0
+  })
+}
+
+// No object has moved into the new slots of another.
+spec fn are_apart(forwarding: [Size?], memory: Memory) -> Bool {
+  every from, forward in forwarding {
+    every other, other_forward in forwarding {
+      if other != from and forward is some(to) and other_forward is some(other_to) {
+        not (to <= other_to < to + size_at(memory.slots, from))
+      }
     }
+  }
 }
 
 // An object that has moved stays where it was put.
@@ -179,12 +231,27 @@ spec fn extends(later: Moves, earlier: Moves) -> Bool {
     and every from, to in earlier.forwarding { to is none or later.forwarding[from] == to }
 }
 
+spec fn is_copy(object: Object, from: Int, forwarding: [Size?], memory: Memory) -> Bool {
+  is_address(memory.slots, from)
+    and memory.slots[from]?.name == object.name
+    and size_at(memory.slots, from) == object.size
+    and follows(forwarding, links_of(memory.slots, from), object.links)
+}
+
 spec fn has_true_copies(moves: Moves, scanned: [Object], memory: Memory) -> Bool {
-  scanned.size <= moves.origins.size and every slot, object in scanned {
-    is_address(memory.slots, moves.origins[slot])
-      and memory.slots[moves.origins[slot]]?.name == object.name
-      and follows(moves.forwarding, links_of(memory.slots, moves.origins[slot]), object.links)
-  }
+  scanned.size <= moves.origins.size
+    and every at, object in scanned { is_copy(object, moves.origins[at], moves.forwarding, memory) }
+}
+
+// Whatever is in these slots is a copy of the object whose forwarding address points at it.
+spec fn has_only_copies(slots: [Object?], forwarding: [Size?], memory: Memory) -> Bool {
+  slots.size == memory.slots.size
+    and (every slot, content in slots { content is none or forwarding.has(slot) })
+    and every from, forward in forwarding {
+      if forward is some(to) and to < slots.size and slots[to] is some(object) {
+        is_copy(object, from, forwarding, memory)
+      }
+    }
 }
 
 proof fn all_reachable_moved(memory: Memory, pass: Pass) {

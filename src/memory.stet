@@ -82,6 +82,10 @@ fn Memory.first_fit(self, size: ObjectSize) -> Size? {
 
   var start: Size = 0
   for slot, content in @slots {
+    invariant every address in 0..slot {
+      @slots[address] is none or address + size_at(@slots, address) <= start
+    }
+
     if content is some(object) {
       start = slot + object.size
     } else if slot + 1 - start >= size {
