@@ -2,7 +2,8 @@
 part proofs/copying
 
 import ./memory {
-  Memory, Object, is_address, is_free_run, links_of, nothing_dangles, nothing_overlaps, size_at,
+  Memory, Object, ObjectSize, is_address, is_free_run, links_of, nothing_dangles, nothing_overlaps,
+  size_at,
 }
 import ./reach { is_reachable }
 
@@ -64,6 +65,11 @@ pub fn collect(memory: Memory, watch: fn(Step, Pass)) -> Copied {
     reachable_size(memory),
     memory.slots.size - reachable_size(memory),
   )
+
+  // So copying never runs out of memory for an object that fits beside the reachable ones.
+  claim every size: ObjectSize {
+    if reachable_size(memory) + size <= memory.slots.size { result.memory.has_room(size) }
+  }
 
   // Each keeps its name and its size, and every root and link follows its object.
   claim follows(result.forwarding, memory.roots, result.memory.roots)
