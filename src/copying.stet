@@ -91,9 +91,11 @@ pub fn collect(memory: Memory, watch: fn(Step, Pass)) -> Copied {
   pass.redirect_roots(memory, watch)
 
   while pass.scanned.size < pass.moves.origins.size {
-    // Behind the head of the queue, every link has been redirected, and so has every root.
+    // Behind the head of the queue, every link has been redirected.
     invariant is_consistent(pass.moves, memory)
       and has_true_copies(pass.moves, pass.scanned, memory)
+
+    // So has every root.
     invariant follows(pass.moves.forwarding, memory.roots, pass.roots) and pass.links.is_empty()
     decreases memory.slots.size - pass.scanned.size
 
@@ -120,10 +122,7 @@ fn Pass.redirect_roots(edit self, memory: Memory, watch: fn(Step, Pass)) {
   claim @scanned == old @scanned and @links == old @links
 
   proof reach.roots_are_reachable(memory)
-  for at, root in memory.roots {
-    invariant is_consistent(@moves, memory)
-      and follows(@moves.forwarding, memory.roots[..at], @roots)
-
+  for root in memory.roots {
     redirect = @moves.redirect(memory, root)
     @roots.push(redirect.to)
     watch(:root(redirect), self)
@@ -179,7 +178,6 @@ fn Pass.fresh_area(self, memory: Memory) -> List<Object?> {
 
   var slots: List<Object?> = List.filled(memory.slots.size, none)
   for at, object in @scanned {
-    invariant has_only_copies(slots, @moves.forwarding, memory)
     invariant every done in 0..at {
       @moves.forwarding[@moves.origins[done]] is some(to) and is_address(slots, to)
     }

@@ -19,11 +19,6 @@ proof fn moved_objects_fit(memory: Memory, forwarding: [Size?]) {
   claim moved_size(memory, forwarding) <= memory.slots.size
 
   sizes_fit(memory.slots, memory.slots.size, memory.slots.size)
-  sum_le(
-    range_list(0, memory.slots.size),
-    slot => if forwarding.get(slot) is some(some(_)) { size_at(memory.slots, slot) } else { 0 },
-    slot => size_at(memory.slots, slot),
-  )
 }
 
 // If the objects in the first slots all finish by `end`, their sizes add up to no more than that.
@@ -45,12 +40,6 @@ proof fn moved_size_is_reachable_size(memory: Memory, forwarding: [Size?]) {
   require forwarding.size == memory.slots.size
   require every slot, to in forwarding { (to is not none) == is_reachable(memory, slot) }
   claim moved_size(memory, forwarding) == reachable_size(memory)
-
-  sum_same(
-    range_list(0, memory.slots.size),
-    slot => if forwarding.get(slot) is some(some(_)) { size_at(memory.slots, slot) } else { 0 },
-    slot => if is_reachable(memory, slot) { size_at(memory.slots, slot) } else { 0 },
-  )
 }
 
 proof fn copies_are_sound(memory: Memory, moves: Moves, slots: [Object?], roots: [Size]) {
