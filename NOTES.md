@@ -1,5 +1,8 @@
 # Notes
 
+## Open question
+Should a script be able to show a dangling pointer? The ticket has `free` take any name that has a root, but after `new a b` and `link a -> b`, `free b` would free an object that the program can still reach through a. That breaks rule 1, which is SPEC.md's, so it's refused. `unlink a -> b` first, or `free a b`, works.
+
 ## Rules that must always hold
 These cover objects of any size.
 
@@ -14,6 +17,8 @@ These cover objects of any size.
 9. Every object lies whole in consecutive slots of one area, and no two share a slot.
 10. A method runs out of memory only when no free run fits the object, and copying never does.
 11. A script without sizes gives the same picture as it did before objects had sizes.
+12. A `free` never runs a pass, and never moves an object.
+13. A script without `free` gives the same picture and the same map as it did before there was `free`.
 
 ## Other rules that a user would notice
 - An object takes as many slots as its size, however many links it has. They're the start of the first free run that's long enough, and the first of them is its address. Freeing it frees them all in one step.
@@ -24,6 +29,10 @@ These cover objects of any size.
 - A stopped method that had enough free slots blames fragmentation, even if it also keeps garbage, and gives the slots needed, the slots free and the longest free run. Otherwise it blames garbage.
 - A script is refused with `no room` if its reachable objects and a new one together exceed the memory.
 - A script can't name an object that's unreachable by then, since no real program could.
+- `free` takes names as `drop` does, and refuses what `drop` would in the same words. It also refuses an object that would still be reachable without its root, and names an object that links to it.
+- For each name, every method that's running lets go of the root and frees the slots in one step, which isn't brisk. Its panel shows the just-freed outline, highlighted, and a caption with the name and `by hand`. Freed goes up by one, and a later `new` may take the slots, under copying too.
+- An object that's freed by hand takes its own links with it. Counting frees the targets that reach 0 in the steps that follow, and the other two keep them until a pass.
+- A link from the object itself, from garbage, or from what only the object leads to doesn't stop a `free`. It goes in the same step, so no reference is left, and it never points at the slots' next object. So freeing one member of a ring by hand breaks the ring.
 - A name is made of letters, digits and `_`. The letters and digits may be from any language, with their accents and vowel signs. It can't be used for a second object.
 - An object has at most one root, and at most one link to any one object. Adding one that's there, or removing one that isn't, is refused.
 - `title` and `memory` may each come once, on any line, and apply from the start.
