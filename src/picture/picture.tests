@@ -1,6 +1,7 @@
 import codec
 import sha256
 import ../frame { Frame, Occupant }
+import ../memory_map
 import ../model { Sizing, SmallMemory, Style }
 import ./audience { Audience, Panel }
 import ./viewer { Shape, Viewer }
@@ -304,6 +305,17 @@ test "a script without sizes gives the same picture as it always has" {
     ("sharing.gc", "104087c4eef9ca81"),
   )
   expect codec.hex(sha256.sha256(svg_of(example(name)))).starts_with(digest)
+}
+
+// These are from the last build that had no `free`.
+test "a script without free gives the same picture and map as it always has" {
+  source = example("fragmentation.gc")
+  expect codec.hex(sha256.sha256(svg_of(source))).starts_with("0867fbe40ab3af78")
+  expect memory_map.text(storyboard.play(script.parse(source))).lines() == [
+    "counting: . . user . . session (out of memory at line 14)",
+    "marking: . . user . . session (out of memory at line 14)",
+    "copying: user session video video video .",
+  ]
 }
 
 test "the example of fragmentation fits a 16:9 slide, and only copying gets to its end" {
