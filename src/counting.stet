@@ -1,6 +1,7 @@
 // Reference counting: free an object as soon as nothing refers to it.
 part proofs/counting
 
+import ./by_hand
 import ./leaks { is_in_abandoned_ring, is_leaked, link_table }
 import ./memory {
   Change, Memory, Object, ObjectSize, is_address, is_free_run, links_after, links_of, roots_after,
@@ -88,6 +89,19 @@ pub fn Counted.apply_never_panics(edit self, change: Change) {
   claim never panics
 
   @apply(change, (_, _) => {})
+}
+
+// Frees the object, and then what that leaves without a reference. `watch` sees the first of those
+// steps as `changed`.
+pub fn Counted.free_by_hand(edit self, slot: Size, watch: fn(Step, Cascade)) {
+  require by_hand.can_free(@memory, slot)
+
+  var cascade = Cascade { memory: by_hand.free(@memory, slot), counts: @counts }
+  cascade.counts[slot] = 0
+  cascade.release(@memory.object(slot).links.filter(target => target != slot))
+  watch(:changed, cascade)
+  cascade.drain(watch)
+  self = Counted { memory: cascade.memory, counts: cascade.counts }
 }
 
 // Nothing has changed, except that some unreachable objects are gone.

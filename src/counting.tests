@@ -51,3 +51,20 @@ test "a larger object's slots are all freed in one step" {
   expect seen == ["aaab", "...b"]
   expect counted.create("c", 3) == 0 and counted.counts == [1, 0, 0, 1]
 }
+
+test "an object that's freed by hand goes at once, and what only it held follows" {
+  var counted = three_objects([(0, 2), (0, 1), (2, 1)])
+  var seen = List<Text>()
+  counted.free_by_hand(
+    0,
+    (_, cascade) => seen.push("{layout(cascade.memory.slots)} {cascade.counts} {cascade.queue}"),
+  )
+  expect seen == [".bc. [0, 1, 0, 0] [2]", ".b.. [0, 0, 0, 0] [1]", ".... [0, 0, 0, 0] []"]
+}
+
+test "freeing by hand breaks the object's own ring, but not a ring that it leads to" {
+  var counted = three_objects([(0, 0), (0, 1), (1, 0), (1, 2), (2, 2), (2, 0)])
+  counted.free_by_hand(0, (_, _) => {})
+  expect layout(counted.memory.slots) == "..c." and counted.counts == [0, 0, 1, 0]
+  expect counted.create("d", 1) == 0 and counted.counts == [1, 0, 1, 0]
+}
