@@ -15,7 +15,7 @@ pub fn free(memory: Memory, slot: Size) -> Memory {
 
   var slots = memory.slots.map(content => without_links_to(content, slot))
   slots[slot] = none
-  Memory.of(slots, memory.after(:drop(slot)).roots)
+  Memory.of(slots, memory.roots.filter(root => root != slot))
 }
 
 fn without_links_to(content: Object?, slot: Size) -> Object? {

@@ -8,9 +8,9 @@ import ./script { Mistake }
 import ./storyboard
 
 // Plays a script under three garbage collectors, side by side, and writes an animated SVG.
-// A script has a command on each line: new a b, link a -> b, unlink a -> b, drop a, hold a,
-// collect, say WORDS, title WORDS or memory SLOTS. An object takes one slot, unless new gives it a
-// size from 1 to 8, as in: new big:3
+// A script has a command on each line: new a b, link a -> b, unlink a -> b, drop a, free a,
+// hold a, collect, say WORDS, title WORDS or memory SLOTS. An object takes one slot, unless new
+// gives it a size from 1 to 8, as in: new big:3
 data Options {
   script: cli.FileOrDash?,  // the script, or else standard input
   out: cli.FileOrDash?,     // save the picture or the map here, and don't print it

@@ -23,6 +23,7 @@ pub fn Program.apply(edit self, action: Action) {
   match action {
     :create(name, size) => @create(name, size)
     :change(change) => @change(change)
+    :free(name) => @free(name)
     :collect | :say(_) => {}
   }
 }
@@ -66,6 +67,16 @@ fn Program.change(edit self, change: Change) {
     :unlink(from, to) => if not @links_from(from).swap_remove(to) {
       refuse("{from} has no link to {to}")
     }
+  }
+}
+
+// No reachable object is ever freed, even by hand.
+fn Program.free(edit self, name: Str) {
+  @change(:drop(name))
+
+  // The nearest come first, so the program doesn't reach this holder by way of the object itself.
+  if @reachable().keys().first_where(from => @links_from(from).has(name)) is some(holder) {
+    refuse("{name} is still reachable by a link from {holder}, so it can't be freed")
   }
 }
 

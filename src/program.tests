@@ -17,7 +17,7 @@ test "an object is reachable while a root leads to it" {
 }
 
 test "garbage can't be touched" {
-  line = each("hold b", "drop b", "link a -> b", "link b -> a", "unlink b -> a")
+  line = each("hold b", "drop b", "free b", "link a -> b", "link b -> a", "unlink b -> a")
   expect outcome("new a b\ndrop b\n{line}")
     == "b is unreachable by now, so the program can't use it"
 }
@@ -46,4 +46,31 @@ test "sizes count against the memory, and a refusal gives a true reason" {
     == "there's no room for b, since reachable objects fill the memory's 3 slots"
   expect outcome("memory 1\nnew a:2")
     == "there's no room for a, since it needs 2 slots, and the memory has only 1 slot"
+}
+
+test "free refuses what drop would, in the same words" {
+  command = each("drop", "free")
+  expect outcome("new a\n{command} ghost") == "there's no object called ghost"
+  expect outcome("new a b\nlink a -> b\ndrop b\n{command} b") == "no root holds b"
+  expect outcome("new a\n{command} a a") == "a is unreachable by now, so the program can't use it"
+}
+
+test "a freed object's slots can be used again, but not its name" {
+  expect outcome("memory 2\nnew a:2\nfree a\nnew b:2") == "b"
+  expect outcome("new a\nfree a\nnew a") == "the name a has been used already"
+}
+
+test "an object that another root leads to can't be freed" {
+  refusal = "c is still reachable by a link from b, so it can't be freed"
+  expect outcome("new b c\nlink b -> c\nfree c b") == refusal
+  expect outcome("new b c\nlink b -> c -> b\nfree c b") == refusal
+  expect outcome("new c d a b\nlink c -> c -> d -> c\nlink a -> b -> c\ndrop b d\nfree c")
+    == refusal
+  expect outcome("new b c\nlink b -> c\nfree b c") == ""
+}
+
+test "a link from garbage, from the object itself or from its own ring doesn't stop a free" {
+  expect outcome("new a b\nlink a -> b\ndrop a\nfree b") == ""
+  expect outcome("new a\nlink a -> a\nfree a") == ""
+  expect outcome("new a b c\nlink a -> b -> a -> c\ndrop b\nfree a") == "c"
 }

@@ -9,7 +9,12 @@ pub data Script { title: Text, memory_size: SlotCount, lines: List<Line> }
 // A line such as `new a b` has an action for each object.
 pub data Line { number: Int, text: Text, actions: List<Action> }
 
-pub type Action = create(name: Text, size: ObjectSize) | change(Change) | collect | say(Text)
+pub type Action =
+  | create(name: Text, size: ObjectSize)
+  | change(Change)
+  | free(Text)
+  | collect
+  | say(Text)
 
 pub type Change =
   | hold(Text)
@@ -91,13 +96,14 @@ fn parse_actions(command: Str, rest: Str) -> List<Action> {
     "new" => split_names(command, rest).map(parse_new)
     "hold" => split_names(command, rest).map(word => Action.change(:hold(parse_name(word))))
     "drop" => split_names(command, rest).map(word => Action.change(:drop(parse_name(word))))
+    "free" => split_names(command, rest).map(word => Action.free(parse_name(word)))
     "link" => parse_chain(command, rest).map(((from, to)) => Action.change(:link(from, to)))
     "unlink" => parse_chain(command, rest).map(((from, to)) => Action.change(:unlink(from, to)))
     "say" => [:say(parse_words(command, rest))]
     "collect" if rest.is_empty() => [:collect]
     "collect" => fail BadLine { message: "expected nothing after collect" }
     else => fail BadLine {
-      message: "'{command}' isn't a command: use new, link, unlink, drop, hold, collect, say, title or memory",
+      message: "'{command}' isn't a command: use new, link, unlink, drop, free, hold, collect, say, title or memory",
     }
   }
 }

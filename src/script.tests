@@ -8,6 +8,7 @@ fn mistake(source: Str) -> Text {
 test "each command" {
   expect actions("new a b_2") == [:create("a", 1), :create("b_2", 1)]
   expect actions("drop a\nhold a") == [:change(:drop("a")), :change(:hold("a"))]
+  expect actions("free a b  # by hand") == [:free("a"), :free("b")]
   expect actions("link a -> b->c") == [:change(:link("a", "b")), :change(:link("b", "c"))]
   expect actions("unlink a -> a") == [:change(:unlink("a", "a"))]
   expect actions("collect\nsay Look here.") == [:collect, :say("Look here.")]
@@ -68,7 +69,9 @@ test "punctuation, symbols, invisible marks and a mark on nothing can't be" {
 }
 
 test "a mistake says where it is and what to write" {
-  expect mistake("new a\n\nfree a").starts_with("3: 'free' isn't a command: use new, link,")
+  expect mistake("new a\n\ndelete a")
+    == "3: 'delete' isn't a command: use new, link, unlink, drop, free, hold, collect, say, title or memory"
+  expect mistake("free") == "1: expected one or more names, as in: free a b"
   expect mistake("new") == "1: expected one or more names, as in: new a b"
   expect mistake("new a, b") == "1: 'a,' can't be a name: use letters, digits and _"
   expect mistake("collect a") == "1: expected nothing after collect"
@@ -104,7 +107,7 @@ test "anything else after a colon is refused, and so is a size with no name" {
 }
 
 test "only new takes a size" {
-  line = each("drop a:2", "hold a:2", "link a:2 -> b", "unlink b -> a:2")
+  line = each("drop a:2", "free a:2", "hold a:2", "link a:2 -> b", "unlink b -> a:2")
   expect mistake(line) == "1: 'a:2' can't be a name: only new takes a size, from 1 to 8"
 }
 

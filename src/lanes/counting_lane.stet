@@ -2,7 +2,7 @@
 import ../counting { Cascade, Counted }
 import ../frame { Frame, Totals }
 import ../leaks { Leaks }
-import ../memory { Memory, ObjectSize }
+import ../memory { Memory, Object, ObjectSize }
 import ../script { Action, Change }
 import ./naming
 import ./stopping
@@ -24,6 +24,7 @@ pub fn CountingLane.play(edit self, action: Action, reachable: Set<Text>) -> Lis
   match action {
     :create(name, size) => [@create(name, size, reachable)]
     :change(change) => @change(change, reachable)
+    :free(name) => @free(name, reachable)
     :collect => [@at_rest(reachable, "Counting has no pass to run.")]
     :say(_) => []
   }
@@ -57,19 +58,51 @@ fn CountingLane.change(edit self, change: Change, reachable: Set<Text>) -> List<
     }
     :freed(slot, object) => {
       @totals.freed += 1
-      var caption = "Nothing refers to {object.name}, so it's freed."
-      if not object.links.is_empty() {
-        caption += " That takes a reference away from {naming.list(cascade.memory, object.links)}."
-      }
-
-      var shown = show(cascade, reachable, @totals, caption)
-      shown.cells[slot] = :just_freed(object.name, object.size)
-      shown.focus = slot
-      frames.push(shown)
+      frames.push(show_freed(cascade, reachable, @totals, slot, object, unreferenced(object)))
     }
   })
 
   frames
+}
+
+fn CountingLane.free(edit self, name: Str, reachable: Set<Text>) -> List<Frame> {
+  first_slot = naming.slot_of(@counted.memory, name)
+  first = copy @counted.memory.object(first_slot)
+  var frames = List<Frame>()
+  @counted.free_by_hand(first_slot, (step, cascade) => {
+    @totals.freed += 1
+    frames.push(match step {
+      :changed =>
+        show_freed(cascade, reachable, @totals, first_slot, first, naming.describe_free(name))
+      :freed(slot, object) =>
+        show_freed(cascade, reachable, @totals, slot, object, unreferenced(object))
+    })
+  })
+
+  frames
+}
+
+fn unreferenced(object: Object) -> Text { "Nothing refers to {object.name}, so it's freed." }
+
+fn show_freed(
+  cascade: Cascade,
+  reachable: Set<Text>,
+  totals: Totals,
+  slot: Size,
+  object: Object,
+  event: Str,
+) -> Frame {
+  var shown = show(cascade, reachable, totals, event)
+  shown.cells[slot] = :just_freed(object.name, object.size)
+  shown.focus = slot
+
+  // An object that's freed by hand may have linked to itself.
+  targets = object.links.filter(target => target != slot)
+  if not targets.is_empty() {
+    shown.caption += " That takes a reference away from {naming.list(cascade.memory, targets)}."
+  }
+
+  shown
 }
 
 fn CountingLane.at_rest(self, reachable: Set<Text>, caption: Str) -> Frame {

@@ -60,3 +60,19 @@ test "fragmentation is blamed when there are just enough, even beside garbage" {
   expect play(5, "new a:2 b:2\nlink b -> b\ndrop a b\nnew c:3")[0].caption
     == "Out of memory! Fragmentation has left no room for c: 3 slots needed, 3 free, longest free run 2. This method stops here."
 }
+
+test "an object that's freed by hand goes in one step, and what only it held in the next" {
+  frames = play(3, "new a b:2\nlink a -> a -> b -> a\ndrop b\nfree a")
+  expect frames.map(sketch) == ["-a b? = | [] | [1]", ". -b . | [] | []"]
+  expect frames.map(shown => shown.totals.freed) == [1, 2]
+  expect frames.map(shown => "{shown.caption}") == [
+    "a is freed by hand. That takes a reference away from b.",
+    "Nothing refers to b, so it's freed.",
+  ]
+}
+
+test "a ring that a free abandons is pointed out in that step" {
+  frames = play(2, "new a b\nlink a -> b -> b\ndrop b\nfree a")
+  expect frames.map(sketch) == ["-a b!>1 | [] | []"]
+  expect frames[0].warning is some(warning) and warning.starts_with("Abandoned ring: b, ")
+}

@@ -11,7 +11,7 @@ pub fn resolve(memory: Memory, change: script.Change) -> Change {
   }
 }
 
-fn slot_of(memory: Memory, name: Str) -> Size {
+pub fn slot_of(memory: Memory, name: Str) -> Size {
   memory.slot_of(name) else panic("a script only uses reachable objects, and those are never freed")
 }
 
@@ -37,3 +37,5 @@ pub fn describe(change: script.Change) -> Text {
     :unlink(from, to) => "The link from {from} to {to} is cut"
   }
 }
+
+pub fn describe_free(name: Str) -> Text { "{name} is freed by hand." }

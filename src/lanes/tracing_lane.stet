@@ -2,6 +2,7 @@
 // passes, which they run when the script says so or a new object doesn't fit.
 part marking_pass, copying_pass
 
+import ../by_hand
 import ../copying
 import ../frame { Cell, Frame, Totals }
 import ../marking
@@ -39,10 +40,9 @@ pub fn TracingLane.play(edit self, action: Action, reachable: Set<Text>) -> List
     :change(change) => {
       // allow(slow-guard): the frame visits every reference anyway.
       @memory.apply(naming.resolve(@memory, change))
-      var shown = @at_rest(reachable, "{naming.describe(change)}.")
-      if shown.garbage_count() > 0 { shown.caption += " The garbage stays until the next pass." }
-      [shown]
+      [@after_change(reachable, "{naming.describe(change)}.")]
     }
+    :free(name) => [@free(name, reachable)]
     :collect => @collect(reachable, "A pass begins.")
     :say(_) => []
   }
@@ -66,6 +66,24 @@ fn TracingLane.create(edit self, name: Str, size: ObjectSize, reachable: Set<Tex
   // allow(slow-guard): the frame visits every slot anyway.
   slot = @memory.create(name, size)
   frames + [@at_rest(reachable, "{name} takes {naming.span(@area_start + slot, size)}.")]
+}
+
+fn TracingLane.free(edit self, name: Str, reachable: Set<Text>) -> Frame {
+  slot = naming.slot_of(@memory, name)
+  size = @memory.object(slot).size
+  @memory = by_hand.free(@memory, slot)
+  @totals.freed += 1
+
+  var shown = @after_change(reachable, naming.describe_free(name))
+  shown.cells[@area_start + slot] = :just_freed(name, size)
+  shown.focus = @area_start + slot
+  shown
+}
+
+fn TracingLane.after_change(self, reachable: Set<Text>, caption: Str) -> Frame {
+  var shown = @at_rest(reachable, caption)
+  if shown.garbage_count() > 0 { shown.caption += " The garbage stays until the next pass." }
+  shown
 }
 
 fn TracingLane.collect(edit self, reachable: Set<Text>, reason: Str) -> List<Frame> {

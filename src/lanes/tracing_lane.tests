@@ -89,3 +89,17 @@ test "marking blames fragmentation by what its pass has left" {
   expect frames.last()?.caption
     == "Out of memory! Fragmentation has left no room for big: 3 slots needed, 4 free, longest free run 2. This method stops here."
 }
+
+test "a free takes one step, in the area that's in use, and leaves what the object led to" {
+  (tracer, expected) =
+    each((Tracer.marking, "-a . b | [] | []"), (Tracer.copying, ". . . -a . b | [] | []"))
+  frames = play(tracer, 3, "new a:2 b\nlink a -> b\ndrop b\ncollect\nfree a")
+  expect frames.map(sketch) == [expected]
+  expect frames[0].caption == "a is freed by hand. The garbage stays until the next pass."
+  expect frames[0].totals.freed == 1
+}
+
+test "garbage that linked to a freed object doesn't link to the next one in its slot" {
+  frames = play(:marking, 2, "new a b\nlink a -> b\ndrop a\nfree b\nnew c")
+  expect frames.map(sketch) == ["a c | [1] | []"]
+}
