@@ -353,6 +353,75 @@ test "an object that can't fit, or whose size is over 8, is refused" with scenar
   })
 }
 
+test "--map: new objects take the slots that were freed by hand" with scenarios {
+  expect_map("memory 6\nnew a:2 b c:2\nfree a\nnew d e f\nfree c\n", [
+    "counting: d e b . . f",
+    "marking: d e b . . f",
+    "copying: d e b . . f",
+  ])
+}
+
+test "--map: freeing a list's head leaks the rest, except under counting" with scenarios {
+  expect_map("new head mid:2 tail\nlink head -> mid -> tail\ndrop mid tail\nfree head\n", [
+    "counting: . . . .",
+    "marking: . mid mid tail",
+    "copying: . mid mid tail",
+  ])
+}
+
+test "--map: a shared object outlives the first free, and a pass" with scenarios {
+  expect_map(
+    "memory 5\nnew a b c:2\nlink a -> c\nlink b -> c\ndrop c\nfree a\ncollect\nnew d\nfree b\n",
+    ["counting: d . . . .", "marking: d . c c .", "copying: . c c d ."],
+  )
+}
+
+test "--map: a free leaves a stopped method as it is" with scenarios {
+  expect_map("memory 6\nnew a:2 b c:2 d\nfree a c\nnew big:3\nfree b\n", [
+    "counting: . . b . . d (out of memory at line 4)",
+    "marking: . . b . . d (out of memory at line 4)",
+    "copying: . d big big big .",
+  ])
+}
+
+test "a second free, an unknown name and an object that's still in use are refused" with scenarios {
+  with_tool(() => {
+    expect run_command("--map", input: "new a b\nfree a\nfree b a\n")
+      == refusal(1, "line 3: a is unreachable by now, so the program can't use it")
+    expect run_command("--map", input: "new a\nfree ghost\n")
+      == refusal(1, "line 2: there's no object called ghost")
+    expect run_command("--map", input: "new a b\nlink a -> b\nfree b\n")
+      == refusal(1, "line 3: b is still reachable by a link from a, so it can't be freed")
+  })
+}
+
+test "what the audience sees when an object is freed by hand" with scenarios {
+  with_tool(() => {
+    source = "new a b:2\nlink a -> b\ndrop b\nfree a\n"
+    expect run_command("--step 9", input: source)
+      == refusal(2, "--step is past the last step, which is 8")
+    expect run_command("--step 6 -o by-hand.svg", input: source) == CommandResult {}
+    still = Viewer(read_file("by-hand.svg") else "")
+    (audience, page) = (Audience(still), still.without_animation())
+
+    for (heading, b, queue) in [
+      ("Reference counting", "b 0 (in the work queue)", "b"),
+      ("Mark and sweep", "b (unreachable)", ""),
+      ("Copying", "b (unreachable)", ""),
+    ] {
+      panel = audience.panel(page, heading)
+      expect panel.slots[..3] == ["a ✕", b, "|"] and panel.focus == [0]
+      expect panel.queue.join(" ") == queue and panel.arrows.is_empty()
+      expect panel.caption.starts_with("a is freed by hand.")
+      expect panel.figures[1] == "freed 1 · moved 0 · garbage kept 1"
+    }
+  })
+}
+
+test "the help lists free" with scenarios {
+  with_tool(() => { expect run_command("--help").stdout.contains("free a,") })
+}
+
 test "whatever fails, the picture is the old one or the new one" with scenarios {
   with_tool(() => check_all_or_nothing("ring.gc -o old.svg"))
 }

@@ -51,6 +51,11 @@ test "building up is brisk, but not making garbage or making room" {
   for at in 0..scenes.size { expect (duration_ms(scenes, at) == 1200) == (1 <= at <= 4) }
 }
 
+test "freeing by hand isn't brisk, even if it leaves no garbage" {
+  scenes = storyboard.play(script.parse("new a b\nfree a b"))
+  expect scenes.size == 6 and duration_ms(scenes, each(3, 4)) > 1200
+}
+
 test "the step at which counting runs out of memory isn't brisk" {
   scenes = storyboard.play(script.parse("memory 1\nnew a\nlink a -> a\ndrop a\ncollect\nnew b"))
   at = scenes.size - 2
