@@ -72,12 +72,26 @@ fn Model.create(edit self, name: Str, size: Int) -> Text {
   if size == 1 { "new {name}" } else { "new {name}:{size}" }
 }
 
+pub type Freeing = without_free | with_free
+
+// It has a root, and no other root leads to it.
+pub fn Model.can_free(self, name: Text) -> Bool {
+  @roots.has(name) and not @closure(@roots.keys().filter(root => root != name)).has(name)
+}
+
+fn Model.free(edit self, name: Text) -> Text {
+  @roots.retain(root => root != name)
+  @links.retain(((from, to)) => from != name and to != name)
+  "free {name}"
+}
+
 // Makes a change that a real program could make, and returns it as a line of script.
 fn Model.random_line(
   edit self,
   edit rng: random.Rng,
   size: Int,
   sizing: Sizing,
+  freeing: Freeing,
   new_name: Str,
 ) -> Text {
   live = @live().keys()
@@ -95,6 +109,7 @@ fn Model.random_line(
     return "unlink {a} -> {b}"
   }
 
+  if freeing is :with_free and choice >= 10 and @can_free(a) { return @free(a) }
   if @roots.add(a) { return "hold {a}" }
   @roots.retain(root => root != a)
   "drop {a}"
@@ -143,12 +158,13 @@ pub fn random_script(
   size: SmallMemory,
   style: Style,
   sizing: Sizing = :unsized,
+  freeing: Freeing = :without_free,
 ) -> Sample {
   var rng = random.new(seed), model = Model {}
   var sample = Sample { size: if sizing is :mixed { 2 * size } else { size } }
   if style is :tangled { sample.tangle(edit model, edit rng, sizing) }
   while sample.lines.size < 40 {
-    line = model.random_line(edit rng, sample.size, sizing, "o{sample.lines.size + 1}")
+    line = model.random_line(edit rng, sample.size, sizing, freeing, "o{sample.lines.size + 1}")
     sample.add(line, model)
   }
 

@@ -44,6 +44,7 @@ pub fn Replay.play(edit self, line: Str, before: Model, after: Model) -> List<Mo
     ["collect"] => @collect(before)
     ["hold", name] => @change("A root now points at {name}", name, "rises", after)
     ["drop", name] => @change("The root that held {name} is dropped", name, "falls", after)
+    ["free", name] => @free_by_hand(name, before, after)
     ["link", from, "->", to] => @change("{from} now links to {to}", to, "rises", after)
     ["unlink", from, "->", to] => @change("The link from {from} to {to} is cut", to, "falls", after)
     else => panic("the model wrote an unknown line")
@@ -138,7 +139,20 @@ fn Replay.change(edit self, event: Str, target: Str, direction: Str, after: Mode
   if @kind is not :counting { return @show("{event}.") }
   @state.queue = @objects().filter(name => @references_to(name, after) == 0)
   @show("{event}, so {target}'s count {direction} to {@references_to(target, after)}.")
+  @drain(after)
+}
 
+fn Replay.free_by_hand(edit self, name: Str, before: Model, after: Model) {
+  slot = @free(name)
+  if @kind is not :counting { return @show("{name} is freed by hand.", slot) }
+  targets = before.targets(name).filter(next => next != name)
+  @state.queue = targets.filter(next => @references_to(next, after) == 0)
+  effect = listed(" That takes a reference away from ", targets) else ""
+  @show("{name} is freed by hand.{effect}", slot)
+  @drain(after)
+}
+
+fn Replay.drain(edit self, after: Model) {
   while not @state.queue.is_empty() {
     name = @state.queue.remove(0)
     slot = @free(name)

@@ -1,7 +1,7 @@
 // The proofs are about the collectors. These tests check the same rules in what the audience is
 // shown, against a model that shares no code with the program.
 import ./memory_map
-import ./model { Model, Sizing, SmallMemory, Style }
+import ./model { Freeing, Model, Sizing, SmallMemory, Style }
 import ./replay { Kind, Replay, State }
 
 test "a method that finishes early waits for the others" {
@@ -126,7 +126,7 @@ fn check_wholeness(shown: Frame, expected: Model, area_size: Size) {
 }
 
 test "every scene of a random script keeps the rules" (seed: u32, size: SmallMemory) {
-  sample = model.random_script(seed, size, each(Style.all), each(Sizing.all))
+  sample = model.random_script(seed, size, each(Style.all), each(Sizing.all), each(Freeing.all))
   (lines, models) = (sample.lines, sample.models)
   scenes = play(script.parse(sample.source()))
   stopped_at = Method.all.map(
@@ -211,7 +211,7 @@ test "slots, work queues, totals and captions follow a plain version of each met
   seed: u32,
   size: SmallMemory,
 ) {
-  sample = model.random_script(seed, size, each(Style.all), each(Sizing.all))
+  sample = model.random_script(seed, size, each(Style.all), each(Sizing.all), each(Freeing.all))
   scenes = play(script.parse(sample.source()))
   for (method, kind) in [
     (Method.counting, Kind.counting),
@@ -247,7 +247,7 @@ test "a step is routine just when every method that's running simply does as the
   seed: u32,
   size: SmallMemory,
 ) {
-  sample = model.random_script(seed, size, each(Style.all), each(Sizing.all))
+  sample = model.random_script(seed, size, each(Style.all), each(Sizing.all), each(Freeing.all))
   scenes = play(script.parse(sample.source()))
   for at, scene in scenes {
     number = scene.line_number else continue
@@ -263,6 +263,40 @@ test "a step is routine just when every method that's running simply does as the
 
     expect scene.is_routine == (line != "collect" and is_only_step and only_builds)
   }
+}
+
+test "a free is refused just when its object has no root, or another root leads to it" (
+  seed: u32,
+  size: SmallMemory,
+  style: Style,
+) {
+  sample = model.random_script(seed, size, style, freeing: :with_free)
+  end = Int(seed) % sample.lines.size
+  for name in sample.models[end].sizes.keys() {
+    parsed = script.parse((sample.lines[..end] + ["free {name}"]).join("\n"))
+    if sample.models[end].can_free(name) {
+      _ = play(parsed)
+    } else {
+      expect play(parsed) fails Mistake { .. }
+    }
+  }
+}
+
+test "the random scripts free objects that their own ring or other garbage links to" {
+  var has_ring = false, has_garbage = false
+  for seed in 0..20 {
+    sample = model.random_script(u32(seed), 6, :tangled, freeing: :with_free)
+    for at, line in sample.lines {
+      name = line.strip_prefix("free ") else continue
+      before = sample.models[at]
+      for (from, to) in before.links {
+        if to == name and from != name and before.live().has(from) { has_ring = true }
+        if to == name and before.leaked().has(from) { has_garbage = true }
+      }
+    }
+  }
+
+  expect has_ring and has_garbage
 }
 
 test "the random scripts reach the rarer kinds of leak" {

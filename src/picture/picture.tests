@@ -2,7 +2,7 @@ import codec
 import sha256
 import ../frame { Frame, Occupant }
 import ../memory_map
-import ../model { Sizing, SmallMemory, Style }
+import ../model { Freeing, Sizing, SmallMemory, Style }
 import ./audience { Audience, Panel }
 import ./viewer { Shape, Viewer }
 
@@ -132,8 +132,9 @@ test "each step of the animation comes to rest as the still of that step" (
   size: SmallMemory,
   style: Style,
   sizing: Sizing,
+  freeing: Freeing,
 ) {
-  parsed = script.parse(model.random_script(seed, size, style, sizing).source())
+  parsed = script.parse(model.random_script(seed, size, style, sizing, freeing).source())
   scenes = storyboard.play(parsed)
   animation = Viewer(draw(parsed, scenes, 1.0))
   steps = animation.steps()
@@ -279,8 +280,9 @@ test "at each step of a random script, each panel shows all of its method's fram
   size: SmallMemory,
   style: Style,
   sizing: Sizing,
+  freeing: Freeing,
 ) {
-  check_panels(model.random_script(seed, size, style, sizing).source())
+  check_panels(model.random_script(seed, size, style, sizing, freeing).source())
 }
 
 const examples = embed "../../examples/"
