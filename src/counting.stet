@@ -95,13 +95,27 @@ pub fn Counted.apply_never_panics(edit self, change: Change) {
 // steps as `changed`.
 pub fn Counted.free_by_hand(edit self, slot: Size, watch: fn(Step, Cascade)) {
   require by_hand.can_free(@memory, slot)
+  claim terminates
+  claim keeps_reachable(by_hand.free(old @memory, slot), @memory)
+  claim keeps_just_leaks(by_hand.free(old @memory, slot), @memory)
 
-  var cascade = Cascade { memory: by_hand.free(@memory, slot), counts: @counts }
-  cascade.counts[slot] = 0
-  cascade.release(@memory.object(slot).links.filter(target => target != slot))
+  // Neither the free nor what follows it touches anything that the program could still use.
+  claim every other, object in (old @memory).slots {
+    if is_reachable((old @memory).after(:drop(slot)), other) { @memory.slots[other] == object }
+  }
+
+  var cascade = Cascade.after_free(@memory, @counts, slot)
   watch(:changed, cascade)
   cascade.drain(watch)
   self = Counted { memory: cascade.memory, counts: cascade.counts }
+}
+
+// Only the prover uses this, as it does `apply_never_panics`.
+pub fn Counted.free_never_panics(edit self, slot: Size) {
+  require by_hand.can_free(@memory, slot)
+  claim never panics
+
+  @free_by_hand(slot, (_, _) => {})
 }
 
 // Nothing has changed, except that some unreachable objects are gone.
@@ -134,6 +148,22 @@ fn Cascade.new(memory: Memory, counts: [Int], change: Change) -> Cascade {
     :drop(target) | :unlink(_, target) => cascade.release([target])
   }
 
+  cascade
+}
+
+fn Cascade.after_free(memory: Memory, counts: [Int], freed: Size) -> Cascade {
+  require by_hand.can_free(memory, freed)
+  proved require counts_are_right(memory, counts)
+  proved require every slot, count in counts {
+    if is_address(memory.slots, slot) { count > 0 }
+  }
+
+  claim result.memory == by_hand.free(memory, freed) and is_sound(result)
+
+  var cascade = Cascade { memory: by_hand.free(memory, freed), counts }
+  proof references_after_free(memory, cascade.memory, freed)
+  cascade.counts[freed] = 0
+  cascade.release(memory.object(freed).links.filter(target => target != freed))
   cascade
 }
 

@@ -69,6 +69,8 @@ fn CountingLane.free(edit self, name: Str, reachable: Set<Text>) -> List<Frame> 
   first_slot = naming.slot_of(@counted.memory, name)
   first = copy @counted.memory.object(first_slot)
   var frames = List<Frame>()
+
+  // allow(slow-guard): each frame visits every reference anyway.
   @counted.free_by_hand(first_slot, (step, cascade) => {
     @totals.freed += 1
     frames.push(match step {

@@ -34,6 +34,10 @@ pub fn TracingLane.opening(self) -> Frame {
 
 // `reachable` has the names that the program can reach once the action is done.
 pub fn TracingLane.play(edit self, action: Action, reachable: Set<Text>) -> List<Frame> {
+  claim if action is :free(_) {
+    TracingLane.marking_pass never called and TracingLane.copying_pass never called
+  }
+
   if @has_stopped { return [] }
   match action {
     :create(name, size) => @create(name, size, reachable)

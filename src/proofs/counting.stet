@@ -72,3 +72,54 @@ proof fn trace_back(before: Memory, after: Memory, slot: Int) {
     if is_reachable(before, from) { reach.links_are_reachable(before, from) }
   }
 }
+
+// A free takes away every reference to the object, and the object's own links.
+proof fn references_after_free(before: Memory, after: Memory, freed: Size) {
+  require freed < before.slots.size and after.slots.size == before.slots.size
+  require after.slots[freed] is none and after.roots == before.roots.filter(root => root != freed)
+  require every other in 0..before.slots.size {
+    if other != freed {
+      links_of(after.slots, other)
+        == links_of(before.slots, other).filter(target => target != freed)
+    }
+  }
+
+  claim every target in 0..before.slots.size {
+    references_to(after, target)
+      == if target == freed {
+        0
+      } else {
+        references_to(before, target) - links_to(before.slots[freed], target)
+      }
+  } by {
+    links_after_free(before.slots, after.slots, freed, target, before.slots.size)
+  }
+}
+
+proof fn links_after_free(
+  before: [Object?],
+  after: [Object?],
+  freed: Size,
+  target: Size,
+  end: Size,
+) {
+  require freed < before.size
+    and end <= before.size
+    and after.size == before.size
+    and after[freed] is none
+  require every other in 0..before.size {
+    if other != freed {
+      links_of(after, other) == links_of(before, other).filter(each => each != freed)
+    }
+  }
+
+  claim after[..end].sum(slot => links_to(slot, target))
+    == if target == freed {
+      0
+    } else {
+      before[..end].sum(slot => links_to(slot, target))
+        - if freed < end { links_to(before[freed], target) } else { 0 }
+    }
+
+  if end > 0 { links_after_free(before, after, freed, target, end - 1) }
+}
