@@ -27,6 +27,7 @@ With no file it reads standard input, and with no `-o` it prints. It exits with 
 | `link a -> b -> c` | Links a to b, and b to c. |
 | `unlink a -> b` | Cuts links, from left to right. |
 | `drop a b` | Drops the roots that hold these objects. |
+| `free a b` | Frees objects by hand, from left to right, as a C program does. Each needs a root, and no other root may lead to it. |
 | `hold a b` | Gives reachable objects a root again. |
 | `collect` | Runs a marking pass and a copying pass. A `new` runs one for a method that has no free run to fit it. |
 | `say WORDS` | Shows these words above the panels, until the next `say`. |
@@ -38,6 +39,17 @@ With no file it reads standard input, and with no `-o` it prints. It exits with 
 A name that's too long for its box or its place in a queue shrinks, and then loses its middle, as in `list…de_1`. So long names that differ only in the middle may still look alike. Captions have the whole name.
 
 Titles, narration and captions wrap by estimated widths, since the viewer chooses the font. An unusually wide font can still overrun the page or a panel, and so can a row that's mostly letters wider than a `W`, such as `Ю`.
+
+## Freeing by hand
+
+    new head mid:2 tail
+    link head -> mid -> tail
+    drop mid tail
+    free head    # counting frees mid and tail too, and the other two leak them
+
+`free` lets go of an object's root and frees its slots under all three methods, in one step and with no pass. A later `new` may take those slots, under copying too. The object's links go with it, so counting goes on to free whatever reaches 0. Marking and copying keep that as garbage until their next pass.
+
+A name that `drop` would refuse is refused in the same words, so a second `free head` is a mistake. So is freeing an object that another root still leads to, since no reachable object is ever freed. With `link a -> b`, `free b a` is refused and `free a b` works. A link from garbage, or from what only the object itself leads to, doesn't stop a `free`. That arrow goes with the object, so a script can't show a dangling pointer.
 
 ## Sizes and fragmentation
 
@@ -57,39 +69,43 @@ Each slot has its object's whole name, or `.` if it's free. Copying gives only i
 
 These hold of the collectors, for every memory and objects of any size:
 
-- No method frees a reachable object, and every root and link points at an object's first slot.
+- No method frees a reachable object by itself, and every root and link points at an object's first slot.
 - Every object lies whole in its area, and no two share a slot.
 - A new object takes the start of the first free run that's long enough, and a memory reports no room just when there's no such run.
 - After a marking or a copying pass, exactly the reachable objects remain.
 - Copying gives each survivor slots of its own, as many as it had, and every root and link then leads to the same object as before.
 - Copying packs the survivors without gaps, so after a pass it has room for any object that fits beside the reachable ones. That a script is refused just when its new object doesn't, and that a method collects or stops just when it has no room, is only tested.
 - A change adds or removes the one root or link that it names, and leaves all the others.
+- A free by hand removes the one object, with its root and every link from it or to it. It leaves every other object where it is, and every other root and link. Counting then frees what it would after any change.
+- After a free, whatever the other roots lead to is just as it was. That rests on their not leading to the freed object, which is checked on every call.
+- Marking and copying play a `free` without a pass.
 - Each reference count equals the number of references to its object, and no object is left with a count of 0.
 - The garbage that counting keeps is exactly the abandoned rings and the unreachable objects that they lead to.
 - The search for rings lists every abandoned ring once and whole, and nothing else. It also finds just the objects that they trap.
 - No method changes the number of slots, and each step's used and free figures add up to the slots in that step. That each figure is right, and that a step has all of the memory's slots, is only tested.
-- All three collectors finish, and so does the search for rings. Given a change that their memory allows, the collectors never panic, short of a count of 2^63 or the computer's own memory running out.
+- All three collectors finish, and so does the search for rings. Given a change or a free that their memory allows, the collectors never panic, short of a count of 2^63 or the computer's own memory running out.
 
 Of a script, one thing is proved: it's never read as having over 1000 slots, unless its objects' sizes add up to that many. That every `memory` from 1 to 1000 and every size from 1 to 8 is taken, and any other refused, is only tested.
 
-The other proofs speak of slots, and of the memory before and after a change or a pass. They stop short of the script, of the steps in between and of the picture. They don't rule out a panic in the search for rings, or in the code that shows a collector's steps.
+Apart from the one that a `free` runs no pass, the other proofs speak of slots, and of the memory before and after a change, a free or a pass. They stop short of the script, of the steps in between and of the picture. They don't rule out a panic in the search for rings, or in the code that shows a collector's steps.
 
 ## What's checked as it runs
 
-The program panics, and writes no picture, if a collector is given a change that its memory doesn't allow, a name that it has freed, or a new object with no free run for it. Scripts that would do that are refused first, which is only tested.
+The program panics, and writes no picture, if a collector is given a change that its memory doesn't allow, a name that it has freed, a new object with no free run for it, or an object to free by hand that has no root or that another root leads to. Scripts that would do that are refused first, which is only tested.
 
 ## What's only tested
 
 - **Keeping the script.** `--out` is tried against a script that comes by name, by link, by redirection and by pipe.
-- **From script to frames.** Reading a script and refusing a bad one are tested by examples, and line endings by random mixes of them. Random scripts of about 40 lines, with up to 8 slots or with mixed sizes in up to 16, are compared, step by step, with an independent model and a plain version of each method. That covers the rules in the middle of a pass and after one that a full memory starts. It also covers each object's slots, when a method stops and what it blames, the longest free run, the map, the work queues, the totals, the names and numbers in the captions, which ring the warning puts each name in, and which steps are brisk.
+- **From script to frames.** Reading a script and refusing a bad one are tested by examples, and line endings by random mixes of them. Random scripts of about 40 lines, with and without `free`, and with up to 8 slots or with mixed sizes in up to 16, are compared, step by step, with an independent model and a plain version of each method. That covers the rules in the middle of a pass and after one that a full memory starts. It also covers each object's slots, when a method stops and what it blames, the longest free run, the map, the work queues, the totals, the names and numbers in the captions, which ring the warning puts each name in, which steps are brisk, and which objects `free` refuses.
 - **From frames to picture.** The tests play the finished SVG, for random scripts and the examples, and read each panel as the audience would: boxes by the slots that they cover, arrows by their ends and colors by the legend. At each step it has to show all of its method's frame, and no more.
 - **Scripts without sizes.** The three examples that have none have to give the picture that they gave before there were sizes, byte for byte.
+- **Scripts without `free`.** The example of fragmentation has to give the picture and the map that it gave before there was `free`.
 - **Fitting text.** Random names in several kinds of writing have to stay whole, or keep their start and their end in whole letters, within their room. Every capital outside A to Z has to get the room of a `W`.
 
 Fades and glides are tested on single shapes, and whole pictures only once they're at rest. Text widths are estimated. Nothing tests whether shapes overlap, and the look was checked by eye in Chromium alone.
 
 ## The code
 
-`memory` and `reach` define the memory and reachability, and `counting`, `marking` and `copying` are the collectors. `leaks` finds abandoned rings, with `rings` and `paths`, and `proofs/` has the longer lemmas. `script` and `program` read and check a script. `lanes/` turns the collectors' steps into captioned frames, `storyboard` lines those up, `picture/` draws them, and `memory_map` writes the last as text.
+`memory` and `reach` define the memory and reachability, and `counting`, `marking` and `copying` are the collectors. `by_hand` frees an object for any of them. `leaks` finds abandoned rings, with `rings` and `paths`, and `proofs/` has the longer lemmas. `script` and `program` read and check a script. `lanes/` turns the collectors' steps into captioned frames, `storyboard` lines those up, `picture/` draws them, and `memory_map` writes the last as text.
 
 Among the tests, `model` makes the random scripts and `replay` is the plain version of each method. `picture/viewer` plays an SVG, and `picture/audience` reads it.
