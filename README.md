@@ -67,31 +67,40 @@ Each slot has its object's whole name, or `.` if it's free. Copying gives only i
 
 ## What's proved
 
-These hold of the collectors, for every memory and objects of any size:
+These hold of the collectors, for every memory and every size of object.
 
-- No method frees a reachable object by itself, and every root and link points at an object's first slot.
-- Every object lies whole in its area, and no two share a slot.
-- A new object takes the start of the first free run that's long enough, and a memory reports no room just when there's no such run.
+**Placing objects**
+- Every object lies whole in its area, and no two share a slot. Every root and link points at an object's first slot.
+- A new object takes the start of the first free run that's long enough. A memory reports no room just when there's no such run.
+- No method changes the number of slots.
+
+**Collecting**
+- No method frees a reachable object by itself.
 - After a marking or a copying pass, exactly the reachable objects remain.
-- Copying gives each survivor slots of its own, as many as it had, and every root and link then leads to the same object as before.
-- Copying packs the survivors without gaps, so after a pass it has room for any object that fits beside the reachable ones. That a script is refused just when its new object doesn't, and that a method collects or stops just when it has no room, is only tested.
-- A change adds or removes the one root or link that it names, and leaves all the others.
-- A free by hand removes the one object, with its root and every link from it or to it. It leaves every other object where it is, and every other root and link. Counting then frees what it would after any change.
-- After a free, whatever the other roots lead to is just as it was. That rests on their not leading to the freed object, which is checked on every call.
-- Marking and copying play a `free` without a pass.
+- Copying keeps each survivor's size, and every root and link leads to the same object as before.
+- Copying packs the survivors without gaps, so after a pass it has room for any object that fits beside the reachable ones.
 - Each reference count equals the number of references to its object, and no object is left with a count of 0.
 - The garbage that counting keeps is exactly the abandoned rings and the unreachable objects that they lead to.
-- The search for rings lists every abandoned ring once and whole, and nothing else. It also finds just the objects that they trap.
-- No method changes the number of slots, and each step's used and free figures add up to the slots in that step. That each figure is right, and that a step has all of the memory's slots, is only tested.
-- All three collectors finish, and so does the search for rings. Given a change or a free that their memory allows, the collectors never panic, short of a count of 2^63 or the computer's own memory running out.
+- The search for rings finds just that garbage, and lists each abandoned ring once and whole.
 
-Of a script, one thing is proved: it's never read as having over 1000 slots, unless its objects' sizes add up to that many. That every `memory` from 1 to 1000 and every size from 1 to 8 is taken, and any other refused, is only tested.
+**Changing references, and freeing by hand**
+- Adding or removing one root or link leaves all the others as they were.
+- Freeing by hand removes the one object, with its root and every link from it or to it, and moves nothing. Counting then frees whatever reaches 0.
+- Whatever the other roots lead to is untouched by a free. This rests on a check, made on every call, that they don't lead to the freed object.
 
-Apart from the one that a `free` runs no pass, the other proofs speak of slots, and of the memory before and after a change, a free or a pass. They stop short of the script, of the steps in between and of the picture. They don't rule out a panic in the search for rings, or in the code that shows a collector's steps.
+**Finishing**
+- The collectors and the search for rings always finish.
+- The collectors panic only for the reasons under "What's checked as it runs", or if a count overflows or the computer's own memory runs out. The rest of the program, including the search for rings, isn't proved free of panics.
+
+Those proofs compare the memory before and after one operation. The code that plays a script, by choosing the operations and showing their steps, is only tested. That includes which scripts are refused, when a method collects or stops, and all that's in the picture and the map. Just three things are proved of it:
+
+- A script never gets over 1000 slots, unless its objects' sizes add up to that many.
+- At each step, the used and free figures add up to the slots in that step. That each figure is right, and that no slot is missing from the step, is only tested.
+- A `free` never starts the animation of a marking or a copying pass. That it doesn't collect or move anything unseen is only tested.
 
 ## What's checked as it runs
 
-The program panics, and writes no picture, if a collector is given a change that its memory doesn't allow, a name that it has freed, a new object with no free run for it, or an object to free by hand that has no root or that another root leads to. Scripts that would do that are refused first, which is only tested.
+The program panics, and writes no picture, if a collector is given a root or link to remove that isn't there, an object that it has freed, a new object with no free run for it, or an object to free by hand that has no root or that another root leads to. Scripts that would do that are refused first, which is only tested.
 
 ## What's only tested
 
