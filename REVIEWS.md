@@ -28,3 +28,42 @@ Input, with `--step 2`, opened in Chromium:
 4. **Is 11 columns right for a just-freed name?** `free customer_order` shows `custo…order`. NOTES.md gives 11 to a box with a count or a tick and 16 to any other, and doesn't mention the cross.
 
 Three gaps that the owner has already accepted are as README.md says. `left_1_child_node` and `left_2_child_node` look alike under counting, a title of 70 `Ю` runs off the page, and `unlink a -> b -> c` can be refused.
+
+## 2027-01-09, at f2152f5
+A second look, at what the review above left out. Two small bugs, both with Hebrew or Arabic names. The narration bug above is still open, but these two need no `say`: they're in rows that run from left to right. None was found with names in Latin, Greek or Cyrillic letters.
+
+### What was tried
+- The layout, measured in Chromium at all 5,604 steps of 60 random scripts, with long and capitalized names in Latin, Greek and Cyrillic letters. No text left its box, its panel or the page, and no two texts overlapped. This machine has no Chinese, Thai or Indian fonts, so those weren't measured.
+- By eye: dense links during a copying pass, an object in mid-move, a full queue, script lines of many rows and a count of 111.
+- The step counter at 92 points of a 2,096-step film, at speeds 0.01, 1 and 100.
+- Lists, doubly linked lists and many small rings, of up to 500 objects, and 30 objects that all link to each other. None took over 3 s or 650 MB.
+- `--out` as a pipe, a device, a folder, a link to another file and a dangling link, and eight runs that write one file at once. Also full or closed standard streams, and scripts in UTF-16 and Latin-1.
+- Unusual spaces, line separators and invisible characters, in names, comments, titles and narration.
+
+### Bug: the ring warning pairs the wrong objects
+Input, with `--step 14`, opened in Chromium:
+
+    new א ב ג ד
+    link א -> ב -> א
+    link ג -> ד -> ג
+    drop א ב ג ד
+
+Below, the four names are spelled out as alef, bet, gimel and dalet, so that your viewer can't reorder them.
+
+**The right answer** is "Abandoned rings: alef and bet; gimel and dalet", as the arrows show. NOTES.md allows names from any language, and its rule 6 says that nothing else is called a ring.
+
+**The program** shows "Abandoned rings: alef and gimel ;bet and dalet". Neither pair is a ring, or has a link between its two objects. The text in the file is in the right order, so this only shows on the screen.
+
+### Bug: the Script panel shows links that the script doesn't make
+Input, with `--step 8`, opened in Chromium:
+
+    new a س ص b
+    link a -> س -> ص -> b
+
+**The right answer** has a pointing at sin (the second name), sin at sad (the third), and sad at b, as the three memories show.
+
+**The program** lists line 2 as `link a -> sad <- sin -> b`, so a seems to link to sad, and sin to b. A chain with only Hebrew or Arabic names reads correctly if it fits on one row.
+
+### For the owner to decide
+1. **Should a name allow the joiners that some languages spell with?** NOTES.md allows letters "from any language, with their accents and vowel signs". The Persian `می‌رود` (with U+200C), the Sinhala `ශ්‍රී` (with U+200D) and the Catalan `col·lecció` are refused with "use letters, digits and _". In the first two, the character at fault can't be seen. Yet the blank letter U+3164 is accepted, even as a whole name.
+2. **Should `--out` spare an empty script?** NOTES.md says that `--out` may not be the script, but `tmp/main e.gc -o e.gc` replaces an empty e.gc with a picture. Nothing is lost.
