@@ -1,6 +1,8 @@
 // These tests run the real main on a simulated machine.
 import tasks
-import server/scenarios { CommandResult, check_all_or_nothing, read_file, run_command, write_file }
+import server/scenarios {
+  CommandResult, check_all_or_nothing, read_file, read_file_bytes, run_command, write_file,
+}
 import ./picture/audience { Audience }
 import ./picture/viewer { Viewer }
 
@@ -140,6 +142,35 @@ test "--out can't overwrite a script that came by standard input" with scenarios
   with_tool(() => {
     expect run_command("-o ring.gc", input: ring) == refusal(2, "--out would overwrite the script")
     expect read_file("ring.gc") == ring
+  })
+}
+
+fn expect_kept(arguments: Str, input: Str, path: Str, contents: [u8]) {
+  write_file(path, contents)
+  refused = run_command(arguments, input: input)
+  expect refused.exit_code == 2 and refused.stdout == ""
+  expect refused.stderr.contains("would overwrite")
+  expect read_file_bytes(path) is some(kept) and kept == contents
+}
+
+test "--out can't overwrite a script that was piped in with more lines" with scenarios {
+  with_tool(() => {
+    expect_kept("-o s.gc", "new a b\ncollect\n", "s.gc", "new a b\n")
+    expect run_command("s.gc --map")
+      == CommandResult { stdout: "counting: a b\nmarking: a b\ncopying: a b\n" }
+  })
+}
+
+test "--out can't overwrite some other script" with scenarios {
+  last_week = "# Last week\r\n\r\n  title Rings\r\nnew x\r\n"
+  with_tool(() => expect_kept("--map -o old.txt", "new a\n", "old.txt", last_week))
+}
+
+test "--out replaces an old map, even if an object in it is named after a command" with scenarios {
+  with_tool(() => {
+    write_file("key.txt", "counting: new\nmarking: new\ncopying: new\n")
+    expect run_command("--map -o key.txt", input: "new a\n") == CommandResult {}
+    expect read_file("key.txt") == "counting: a\nmarking: a\ncopying: a\n"
   })
 }
 
