@@ -174,6 +174,60 @@ test "--out replaces an old map, even if an object in it is named after a comman
   })
 }
 
+// A line that has no word. A ~ stands for a byte that isn't UTF-8.
+table Preface      | text: Str           | times: Int {
+  blank            | ""                  | 1
+  spaces           | " \t\u{a0}\u{3000}" | 1
+  comment          | "  # new a"         | 1
+  latin_1_comment  | "#caf~"             | 1
+  long_comment     | "# ארוך"            | 1000
+  many_blank_lines | "\r\n"              | 3000
+}
+
+type Prefaces = List<(Preface, Ending)> where it.size <= 4
+
+table AfterWord | text: Str {
+  nothing       | ""
+  line_end      | "\rnew z\n"
+  names         | " a b\nnew z\n"
+  wide_space    | "\u{3000}a\n"
+  comment       | "#now\n"
+  nonsense      | "\t~ -> :\n<svg>"
+}
+
+// The first ten are the commands in README.md.
+const first_words = "new link unlink drop free hold collect say title memory New news ne new: collect~ counting: <svg ~"
+
+test "whatever is played, --out refuses a file just when its first word is a command" (
+  has_byte_order_mark: Bool,
+  prefaces: Prefaces,
+  is_indented: Bool,
+  after: AfterWord,
+) with scenarios {
+  var start = if has_byte_order_mark { "\u{feff}" } else { "" }
+  for (line, ending) in prefaces { start += line.text.repeat(line.times) + ending.text }
+  if is_indented { start += " \t" }
+
+  with_tool(() => {
+    for at, word in first_words.words().list() {
+      contents = "{start}{word}{after.text}".bytes.replace("~", [u8(0xe9)])
+      if at < 10 {
+        expect_kept("--map -o target", "new a", "target", contents)
+      } else {
+        expect_replaced(contents)
+      }
+    }
+
+    expect_replaced(start.bytes.replace("~", [u8(0xe9)]))
+  })
+}
+
+fn expect_replaced(contents: [u8]) {
+  write_file("target", contents)
+  expect run_command("--map -o target", input: "new a") == CommandResult {}
+  expect read_file("target") == "counting: a\nmarking: a\ncopying: a\n"
+}
+
 test "an empty file isn't mistaken for an empty script" with scenarios {
   with_tool(() => {
     write_file("new.svg", "")
