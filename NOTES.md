@@ -19,6 +19,7 @@ These cover objects of any size.
 11. A script without sizes gives the same picture as it did before objects had sizes.
 12. A `free` never runs a pass, and never moves an object.
 13. A script without `free` gives the same picture and the same map as it did before there was `free`.
+14. `--out` never replaces a file that begins as a script does.
 
 ## Other rules that a user would notice
 - An object takes as many slots as its size, however many links it has. They're the start of the first free run that's long enough, and the first of them is its address. Freeing it frees them all in one step.
@@ -38,7 +39,8 @@ These cover objects of any size.
 - `title` and `memory` may each come once, on any line, and apply from the start.
 - LF, CR LF and a lone CR each end one line, even when one file mixes them. Line numbers count them so.
 - `#` starts a comment, except after `say` and `title`.
-- A script with a mistake writes nothing. `--out` may not be the script or an exact copy of it, even if the script is piped in.
+- A script with a mistake writes nothing. `--out` may not be the script or an exact copy of it, even if the script is piped in or doesn't begin with a command. An empty file may always be replaced.
+- `--out` finds a file's first word as a script's is found: a byte-order mark is skipped, and a space or a `#` ends it. Bytes that aren't UTF-8 elsewhere in the file make no difference. A file that can't be read is refused, since it may be a script.
 - During a copying pass, a link points at its object's forwarding address until the collector gets to that link. A forwarding address uses all of its object's old slots until the pass ends.
 - An object is one box across all its slots, and so are its forwarding address and its just-freed outline. Its name and its arrows are at its first slot. A caption that places or moves a larger object gives its first and last slots.
 - Used, free and the meter's bar count slots. Freed, moved and garbage kept count objects.

@@ -10,6 +10,8 @@ Plays one short script under reference counting, mark and sweep, and copying col
 
 With no file it reads standard input, and with no `-o` it prints. It exits with 1 for a mistake in the script, whose line it names, and with 2 for a bad option or file.
 
+`-o` or `--out` refuses an existing file whose first word, after blank lines and comments, is one of the commands below. It also refuses the script that's being played, or an exact copy. Any other file is replaced, such as an old picture, an old map or an empty file. A pipe can't say where its text came from, so the rule has a limit. A script isn't recognized if it has only comments, starts with a misspelled command or is in UTF-16, and a note that starts with `new` or `free` is taken for one.
+
 ## Scripts
 
     title A ring
@@ -104,7 +106,7 @@ The program panics, and writes no picture, if a collector is given a root or lin
 
 ## What's only tested
 
-- **Keeping the script.** `--out` is tried against a script that comes by name, by link, by redirection and by pipe.
+- **Keeping the script.** `--out` is tried against a script that comes by name, by link, by redirection and by pipe, and against random files that begin with a command or nearly do.
 - **From script to frames.** Reading a script and refusing a bad one are tested by examples, and line endings by random mixes of them. Random scripts of about 40 lines, with and without `free`, and with up to 8 slots or with mixed sizes in up to 16, are compared, step by step, with an independent model and a plain version of each method. That covers the rules in the middle of a pass and after one that a full memory starts. It also covers each object's slots, when a method stops and what it blames, the longest free run, the map, the work queues, the totals, the names and numbers in the captions, which ring the warning puts each name in, which steps are brisk, and which objects `free` refuses.
 - **From frames to picture.** The tests play the finished SVG, for random scripts and the examples, and read each panel as the audience would: boxes by the slots that they cover, arrows by their ends and colors by the legend. At each step it has to show all of its method's frame, and no more.
 - **Scripts without sizes.** The three examples that have none have to give the picture that they gave before there were sizes, byte for byte.

@@ -42,9 +42,7 @@ type Unusable { message: Text }
 fn run(options: Options) {
   source = io.reader_or_stdin(options.script?.path()).read_all()
   output = options.out?.path()
-  if output is some(path) and holds_script(path, source) {
-    fail Unusable { message: "--out would overwrite the script" }
-  }
+  if output is some(path) { refuse_if_script(path, source) }
 
   parsed = script.parse(source.utf8() else fail Unusable { message: "the script isn't UTF-8 text" })
   scenes = storyboard.play(parsed)
@@ -59,12 +57,26 @@ fn run(options: Options) {
 }
 
 // A script that's piped in has no path to compare, so this goes by what's in the file.
-fn holds_script(path: Path, source: [u8]) -> Bool {
-  existing = io.stat(path) else return false
-  existing.kind is :file
-    and not source.is_empty()
-    and existing.size == source.size
-    and io.read(path) == source
+fn refuse_if_script(path: Path, source: [u8]) {
+  existing = io.stat(path) else return
+  if existing.kind is not :file or existing.size == 0 { return }
+  if existing.size == source.size and io.read(path) == source {
+    fail Unusable { message: "--out would overwrite the script" }
+  }
+
+  if begins_as_script(path) {
+    fail Unusable { message: "--out would overwrite a file that begins as a script does" }
+  }
+}
+
+// An old picture may be huge, so this only reads on until it has the first word.
+fn begins_as_script(path: Path) -> Bool {
+  var file = io.reader(path), wanted = 4096
+  loop {
+    has_ended = file.fill(wanted) < wanted
+    if script.begins_with_command(file.buffered(), has_ended) is some(answer) { return answer }
+    wanted *= 2
+  }
 }
 
 fn report(exit_code: u8, message: Str) -> u8 {

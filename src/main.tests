@@ -228,6 +228,11 @@ fn expect_replaced(contents: [u8]) {
   expect read_file("target") == "counting: a\nmarking: a\ncopying: a\n"
 }
 
+test "--out can't overwrite the script, even if it doesn't begin with a command" with scenarios {
+  source = each("# To do\n", "nwe a\n")
+  with_tool(() => expect_kept("-o draft.gc", source, "draft.gc", source))
+}
+
 test "an empty file isn't mistaken for an empty script" with scenarios {
   with_tool(() => {
     write_file("new.svg", "")

@@ -29,6 +29,10 @@ type StatedCount = Size where 1 <= it <= 1000
 
 type BadLine { message: Text }
 
+const commands: List<Text> = [
+  "new", "link", "unlink", "drop", "free", "hold", "collect", "say", "title", "memory",
+]
+
 const default_title = "Garbage collectors side by side"
 
 pub fn parse(source: Str) -> Script {
@@ -43,7 +47,7 @@ pub fn parse(source: Str) -> Script {
   }
 
   var title: Text? = none, memory_size: StatedCount? = none, lines = List<Line>()
-  for index, line in with_lf_endings(source.trim_prefix("\u{feff}")).lines() {
+  for index, line in plain_text(source).lines() {
     number = index + 1
     (command, rest) = split_command(line)
     {
@@ -73,8 +77,20 @@ pub fn Script.has_large_object(self) -> Bool {
   @lines.any(line => line.actions.any(action => slots_taken(action) > 1))
 }
 
-// `lines` knows LF and CR LF, but not the lone CR of classic Mac OS.
-fn with_lf_endings(source: Str) -> Text { source.replace("\r\n", "\n").replace("\r", "\n") }
+// Whether a file's first word, after blank lines and comments, is a command. `start` may be just a
+// part of the file, and then this is none if the answer depends on the rest.
+pub fn begins_with_command(start: [u8], is_whole_file: Bool) -> Bool? {
+  text = plain_text((if is_whole_file { start } else { start.trim_partial_char() }).utf8_lossy())
+  word = text.lines().map(line => split_command(line).0).first_where(first => first != "") else ""
+  may_go_on = not is_whole_file and text.ends_with(word)
+  if may_go_on and commands.any(command => command.starts_with(word)) { return none }
+  commands.has(word)
+}
+
+// Drops a byte-order mark, and ends each line with LF, since `lines` doesn't know a lone CR.
+fn plain_text(source: Str) -> Text {
+  source.trim_prefix("\u{feff}").replace("\r\n", "\n").replace("\r", "\n")
+}
 
 fn room_for_all(lines: [Line]) -> SlotCount {
   max(1, lines.sum(line => line.actions.sum(slots_taken)))
@@ -102,8 +118,9 @@ fn parse_actions(command: Str, rest: Str) -> List<Action> {
     "say" => [:say(parse_words(command, rest))]
     "collect" if rest.is_empty() => [:collect]
     "collect" => fail BadLine { message: "expected nothing after collect" }
-    else => fail BadLine {
-      message: "'{command}' isn't a command: use new, link, unlink, drop, free, hold, collect, say, title or memory",
+    else => {
+      choices = "{commands[..commands.size - 1].join(", ")} or {commands[commands.size - 1]}"
+      fail BadLine { message: "'{command}' isn't a command: use {choices}" }
     }
   }
 }

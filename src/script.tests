@@ -139,3 +139,17 @@ test "with no memory line, there's no limit" {
   expect parse("new {names.join(" ")}").memory_size == 1001
   expect parse("new {names.join(":8 ")}").memory_size == 8001
 }
+
+test "wherever a file is cut, its start gives the whole file's answer or none" {
+  (source, expected) = each(
+    ("\u{feff}# née\r\n\u{3000}\rnew\u{a0}a", true),
+    ("# new\nnewer a", false),
+    ("\ncollecté ", false),
+    ("# say\n<svg", false),
+  )
+  expect begins_with_command(source, true) == expected
+  expect begins_with_command(source, false) == expected
+  for size in 0..source.size {
+    expect begins_with_command(source.bytes[..size], false) != not expected
+  }
+}

@@ -10,7 +10,7 @@ for out in ring.gc ./ring.gc folder/../ring.gc soft.svg hard.svg other.svg; do
   for command in \
     '"$PROGRAM" ring.gc' '"$PROGRAM" soft.svg' '"$PROGRAM" < ring.gc' '"$PROGRAM" - < ring.gc' \
     '"$PROGRAM" <> ring.gc' '"$PROGRAM" /dev/stdin < ring.gc' 'cat ring.gc | "$PROGRAM"' \
-    'cat ring.gc | "$PROGRAM" /dev/stdin'
+    'cat ring.gc | "$PROGRAM" /dev/stdin' '(cat ring.gc; echo collect) | "$PROGRAM"'
   do
     mkdir -p folder
     rm -f ring.gc ./*.svg
@@ -18,8 +18,8 @@ for out in ring.gc ./ring.gc folder/../ring.gc soft.svg hard.svg other.svg; do
     ln -s ring.gc soft.svg
     ln ring.gc hard.svg
 
-    # A different file may be replaced, even if it's just as long as the script.
-    echo "$script" | tr ab xy > other.svg
+    # A file that isn't a script may be replaced, even if it's just as long as this one.
+    echo "$script" | tr n N > other.svg
     if [ "$out" = other.svg ]; then expected='0 <svg'; else expected='2 new '; fi
 
     code=0
