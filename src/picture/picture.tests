@@ -4,6 +4,7 @@ import ../frame { Frame, Occupant }
 import ../memory_map
 import ../model { Freeing, Sizing, SmallMemory, Style }
 import ./audience { Audience, Panel }
+import ./screen
 import ./viewer { Shape, Viewer }
 
 fn svg_of(source: Str) -> Text {
@@ -368,4 +369,36 @@ test "every kind of arrow has a head of its own color, at its end" {
     expect heads.get(kind) == "url(#{kind})"
     expect svg.lines().any(line => line.contains("id=\"{kind}\"") and line.contains(colors[kind]))
   }
+}
+
+// These are escaped so that an editor can't reorder them.
+const alef = "\u{5d0}"
+const bet = "\u{5d1}"
+const gimel = "\u{5d2}"
+const dalet = "\u{5d3}"
+const sin = "\u{633}"
+const sad = "\u{635}"
+
+fn rows_at_step(source: Str, step: Int, class: Str) -> List<Shape> {
+  parsed = script.parse(source)
+  Viewer(draw_still(parsed, storyboard.play(parsed), step - 1))
+    .without_animation()
+    .filter(shape => shape.is_a("text", class))
+}
+
+test "the warning pairs Hebrew names as their rings do" {
+  source = """
+    new {alef} {bet} {gimel} {dalet}
+    link {alef} -> {bet} -> {alef}
+    link {gimel} -> {dalet} -> {gimel}
+    drop {alef} {bet} {gimel} {dalet}
+    """
+  rows = rows_at_step(source, 14, "warning").map(row => screen.from_left(row.text))
+  expect rows.join(" ")
+    .starts_with("Abandoned rings: {alef} and {bet}; {gimel} and {dalet}. A ring")
+}
+
+test "the Script panel shows a chain of Latin and Arabic names as it's written" {
+  lines: List<Text> = ["new a {sin} {sad} b", "link a -> {sin} -> {sad} -> b"]
+  expect rows_at_step(lines.join("\n"), 8, "code").map(row => screen.from_left(row.text)) == lines
 }
