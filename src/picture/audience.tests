@@ -75,6 +75,11 @@ pub fn current_line(page: [Shape]) -> Int? {
   only(texts(inside(page, highlight), "address")).to_int()
 }
 
+pub fn current_rows(page: [Shape]) -> List<Shape> {
+  highlight = page.first_where(shape => shape.is_a("rect", "current")) else return []
+  inside(page, highlight).filter(shape => shape.is_a("text", "code"))
+}
+
 pub fn Audience.panel(self, page: [Shape], heading: Str) -> Panel {
   title = only(page.filter(shape => shape.is_a("text", "heading") and shape.text == heading))
   outline =

@@ -402,3 +402,125 @@ test "the Script panel shows a chain of Latin and Arabic names as it's written" 
   lines: List<Text> = ["new a {sin} {sad} b", "link a -> {sin} -> {sad} -> b"]
   expect rows_at_step(lines.join("\n"), 8, "code").map(row => screen.from_left(row.text)) == lines
 }
+
+table Glyph     | text: Str {
+  hebrew        | "\u{5d0}\u{5d1}"
+  pointed       | "\u{5d2}\u{5b8}"
+  arabic        | "\u{633}\u{635}"
+  n_ko          | "\u{7ca}"
+  adlam         | "\u{1e922}"
+  latin         | "xy"
+  chinese       | "木"
+  digit         | "12"
+  arabic_digit  | "\u{661}\u{662}"
+  persian_digit | "\u{6f1}\u{6f2}"
+  underscore    | "_"
+}
+
+// Some of these are too long for a row.
+type Repeats = Int where 1 <= it <= 14
+type Spelling = List<(Glyph, Repeats)> where 1 <= it.size <= 3
+
+fn spelled(spelling: Spelling) -> Text {
+  spelling.map(((glyph, times)) => glyph.text.repeat(times)).join("")
+}
+
+fn is_between_words(c: Char) -> Bool { " ->:;,.!'".char_list().has(c) }
+
+// Each row has its share of `written` from left to right, with each word in its own direction.
+fn expect_in_written_order(rows: [Shape], written: Str) {
+  var unshown = Deque<(Char, Bool)>()
+  for run in written.char_list().chunks_by(is_between_words) {
+    is_from_right = screen.is_read_from_right(run.map(c => "{c}").join(""))
+    for c in run {
+      if c != ' ' { unshown.push_back((c, is_from_right)) }
+    }
+  }
+
+  for row in rows {
+    var expected = ""
+    for run in screen.visible(row.text).chunks_by(is_between_words) {
+      var piece = "", is_from_right = false
+      for c in run {
+        piece.push_char(c)
+        if c == ' ' { continue }
+        next = unshown.pop_front() else panic("more is shown than was written")
+        expect c == next.0
+        is_from_right = next.1
+      }
+
+      expected += screen.from_left(piece, is_from_right)
+    }
+
+    expect screen.from_left(row.text, row.is_right_to_left) == expected
+  }
+
+  expect unshown.is_empty()
+}
+
+test "the Script panel, captions and warnings show names of any writing in the order written" (
+  spellings: [Spelling; 4],
+) {
+  var names = List<Text>()
+  for spelling in spellings {
+    var name = spelled(spelling)
+    while names.has(name) { name += spelling[0].0.text }
+    names.push(name)
+  }
+
+  (a, b, c, d) = (names[0], names[1], names[2], names[3])
+  parsed = script.parse("""
+    memory 6
+    new {a} {b}:2 {c} {d}:2
+    link {a} -> {b} -> {a} -> {c}
+    link {d}->{d}->{c}
+    collect
+    unlink {d} -> {c}
+    drop {c} {b} {a} {d}
+    collect
+    new {a}{b}{c}{d}:2
+    free {a}{b}{c}{d}
+    """)
+  scenes = storyboard.play(parsed)
+  for at, page in Viewer(draw(parsed, scenes, 1.0)).steps() {
+    scene = scenes[at]
+    for class in ["caption", "warning"] {
+      written = scene.frames.map(shown => if class == "caption" {
+        shown.caption
+      } else {
+        shown.warning else ""
+      })
+
+      rows = page.filter(shape => shape.is_a("text", class)).sorted_by(shape => shape.x)
+      expect_in_written_order(rows, written.join(" "))
+    }
+
+    line = parsed.lines.first_where(each_line => each_line.number == scene.line_number)
+    expect_in_written_order(audience.current_rows(page), line?.text else "")
+  }
+}
+
+test "a name reads in its own direction in a box or a queue, whole or cut" (spelling: Spelling) {
+  name = spelled(spelling)
+  for page in Viewer(svg_of("new {name}\ncollect\nfree {name}")).steps() {
+    for shape in page {
+      if not shape.is_a("text", "name") or shape.classes.has("forwarding") { continue }
+      expect screen.from_left(shape.text, shape.is_right_to_left)
+        == screen.from_left(shape.text, screen.is_read_from_right(name))
+    }
+  }
+}
+
+// This is from the last build that took no notice of right-to-left writing.
+test "a script in other left-to-right writing gives the same picture as it always has" {
+  source = """
+    title Δακτύλιος 环
+    say 1. Кольцо из वस्तु и 木
+    # {alef} is only in a comment.
+    new वस्तु:2 木 \u{6f1} ℵ_{"ж".repeat(40)}
+    link वस्तु->木->वस्तु -> \u{6f1}
+    drop वस्तु 木 \u{6f1}
+    collect
+    """
+  expect codec.hex(sha256.sha256(svg_of(source))).starts_with("4efc5bba9ec3d7c5")
+}

@@ -24,6 +24,17 @@ const end_isolate = '\u{2069}'
 // One character, or all that's in an isolate.
 data Unit { text: Text, class: Class, level: Int = 0 }
 
+// The characters that can be seen, in the order that they're written.
+pub fn visible(row: Str) -> List<Char> {
+  row.char_list().filter(c => c != isolate_ltr and c != isolate_rtl and c != end_isolate)
+}
+
+// Whether someone would read this word from the right, as they would its first letter.
+pub fn is_read_from_right(word: Str) -> Bool {
+  first = word.char_list().first_where(unicode.is_letter) else return false
+  class_of(first) is :rtl | :arabic
+}
+
 // What's seen, spelled from the left.
 pub fn from_left(row: Str, is_right_to_left: Bool = false) -> Text {
   var units = List<Unit>(), isolate: Char? = none, isolated = List<Unit>()

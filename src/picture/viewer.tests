@@ -11,6 +11,7 @@ pub data Shape {
   width: Int = 0,
   height: Int = 0,
   text: Text = "",
+  is_right_to_left: Bool = false,  // Then the text starts at x, and runs to the left.
   curve: List<Int> = [],
 }
 
@@ -90,6 +91,7 @@ fn Viewer.read_tag(edit self, tag: html.Tag, outer: read Context?) -> Context {
       y: context.y + number(tag, "y"),
       width: number(tag, "width"),
       height: number(tag, "height"),
+      is_right_to_left: tag.get("direction") == "rtl",
     })
   }
 
