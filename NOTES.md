@@ -16,10 +16,12 @@ These cover objects of any size.
 8. A script gives the same picture, or the same refusal, whichever line endings it has.
 9. Every object lies whole in consecutive slots of one area, and no two share a slot.
 10. A method runs out of memory only when no free run fits the object, and copying never does.
-11. A script without sizes gives the same picture as it did before objects had sizes.
+11. A script without sizes or right-to-left writing gives the same picture as it did before objects had sizes.
 12. A `free` never runs a pass, and never moves an object.
-13. A script without `free` gives the same picture and the same map as it did before there was `free`.
+13. A script without `free` gives the same map as it did before there was `free`, and the same picture if it has no right-to-left writing.
 14. `--out` never replaces a file that begins as a script does.
+15. The Script panel, captions and warnings show names in the order in which they're written, whatever their language.
+16. Allowing for right-to-left writing changes no map, no error message, and no picture of a script that has none.
 
 ## Other rules that a user would notice
 - An object takes as many slots as its size, however many links it has. They're the start of the first free run that's long enough, and the first of them is its address. Freeing it frees them all in one step.
@@ -49,6 +51,7 @@ These cover objects of any size.
 - Steps that only build objects up are brisk, and the rest wait for their captions to be read, with or without spaces between the words. `--speed` is from 0.01 to 100.
 - A name is cut to 9 columns in a queue, 11 in a box with a count or a tick, and 16 in any other box. Beside the `…`, half go to its start and half to its end, and an odd one goes to the end.
 - A cut never parts a letter from its accents or vowel signs, which are what Unicode calls marks. A first or last letter that's wider than its half takes room from the other side, and if those two alone don't fit, they're squeezed.
+- A name reads in the direction of its first letter, and from left to right if it has none. That holds in a box and a queue too, and for each piece of a name that's cut or broken across rows.
 - In titles, narration and captions, a capital outside A to Z gets at least the room of a `W`. An A to Z with its accent typed as a separate mark is as wide as the bare letter.
 - A queue that's too long ends with a count of the rest.
 - A viewer that can't animate shows the last step.

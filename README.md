@@ -42,6 +42,10 @@ A name that's too long for its box or its place in a queue shrinks, and then los
 
 Titles, narration and captions wrap by estimated widths, since the viewer chooses the font. An unusually wide font can still overrun the page or a panel, and so can a row that's mostly letters wider than a `W`, such as `Ю`.
 
+## Right-to-left writing
+
+In the Script panel, captions and warnings, the names, sizes, numbers, arrows and punctuation stand from left to right as they're written, even if every name is Hebrew or Arabic. Each name itself reads in the direction of its first letter. The picture does that with Unicode's invisible isolate marks, which text copied from it will have. The map and the error messages are plain text, so a terminal or an editor may reorder their names.
+
 ## Freeing by hand
 
     new head mid:2 tail
@@ -112,6 +116,7 @@ The program panics, and writes no picture, if a collector is given a root or lin
 - **Scripts without sizes.** The three examples that have none have to give the picture that they gave before there were sizes, byte for byte.
 - **Scripts without `free`.** The example of fragmentation has to give the picture and the map that it gave before there was `free`.
 - **Fitting text.** Random names in several kinds of writing have to stay whole, or keep their start and their end in whole letters, within their room. Every capital outside A to Z has to get the room of a `W`.
+- **Right-to-left writing.** The tests put each row in order by a small version of Unicode's rules, as a browser would. Random names that mix several kinds of writing have to stand in the order written at every step, each in its own direction. A script in Greek, Russian, Hindi and Chinese has to give the picture that it gave before.
 
 Fades and glides are tested on single shapes, and whole pictures only once they're at rest. Text widths are estimated. Nothing tests whether shapes overlap, and the look was checked by eye in Chromium alone.
 
@@ -119,4 +124,4 @@ Fades and glides are tested on single shapes, and whole pictures only once they'
 
 `memory` and `reach` define the memory and reachability, and `counting`, `marking` and `copying` are the collectors. `by_hand` frees an object for any of them. `leaks` finds abandoned rings, with `rings` and `paths`, and `proofs/` has the longer lemmas. `script` and `program` read and check a script. `lanes/` turns the collectors' steps into captioned frames, `storyboard` lines those up, `picture/` draws them, and `memory_map` writes the last as text.
 
-Among the tests, `model` makes the random scripts and `replay` is the plain version of each method. `picture/viewer` plays an SVG, and `picture/audience` reads it.
+Among the tests, `model` makes the random scripts and `replay` is the plain version of each method. `picture/viewer` plays an SVG, `picture/screen` orders its text, and `picture/audience` reads it.

@@ -415,6 +415,16 @@ test "--map has whole names, and a dot for what was only just freed" with scenar
   ])
 }
 
+test "the map and the error messages add nothing to a right-to-left name" with scenarios {
+  names = "\u{5d0} \u{633}1"
+  with_tool(() => {
+    expect run_command("--map", input: "new {names}").stdout
+      == "counting: {names}\nmarking: {names}\ncopying: {names}\n"
+    expect run_command("", input: "new {names}\nunlink \u{5d0} -> \u{633}1")
+      == refusal(1, "line 2: \u{5d0} has no link to \u{633}1")
+  })
+}
+
 test "--map of an empty script has its one free slot" with scenarios {
   expect_map("", ["counting: .", "marking: .", "copying: ."])
 }

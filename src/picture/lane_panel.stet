@@ -140,11 +140,11 @@ fn LanePanel.meter(self, frame: Frame) -> Html {
 }
 
 fn LanePanel.caption_rows(self, frame: Frame) -> List<Text> {
-  caption_font.wrap(frame.caption, @inner_width())
+  caption_font.wrap_in_order(frame.caption, @inner_width())
 }
 
 fn LanePanel.warning_rows(self, warning: Str) -> List<Text> {
-  caption_font.wrap(warning, @inner_width() - 2 * warning_padding)
+  caption_font.wrap_in_order(warning, @inner_width() - 2 * warning_padding)
 }
 
 // This leaves room for a usual caption, so that the warning doesn't bob up and down.

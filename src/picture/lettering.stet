@@ -3,6 +3,7 @@
 import markup
 import unicode
 import unicode/wrapping
+import ./direction
 
 pub type Font = prose(size: Int) | code(size: Int)
 
@@ -43,6 +44,11 @@ pub fn Font.wrap(self, text: Str, width: Int) -> List<Text> {
     .flat_map(row => @split(row, width))
 }
 
+// Wraps text that names objects. They stay in the order written, whatever their language.
+pub fn Font.wrap_in_order(self, text: Str, width: Int) -> List<Text> {
+  direction.isolate_words(text, @wrap(text, width))
+}
+
 // Breaks a word that's too wide for a row of its own.
 fn Font.split(self, row: Str, width: Int) -> List<Text> {
   if @width(row) <= width { return [row] }
@@ -62,9 +68,10 @@ fn Font.split(self, row: Str, width: Int) -> List<Text> {
 pub fn name(text: Str, x: Int, y: Int, full_size: Int, width: Int) -> Html {
   var size = full_size
   while size > smallest_size and Font.code(size).width(text) > width { size -= 1 }
-  shown = without_middle(text, width * 100 / (size * code_width))
+  cut = without_middle(text, width * 100 / (size * code_width))
+  shown = direction.isolate(cut, text)
   baseline = y + size / 3
-  if Font.code(size).width(shown) <= width {
+  if Font.code(size).width(cut) <= width {
     return "<text class='name' x='{x}' y='{baseline}' font-size='{size}'>{shown}</text>"
   }
 

@@ -22,7 +22,7 @@ pub fn Listing.new(lines: [Line], left: Int, top: Int, height: Int) -> Listing {
   var rows = List<Row>()
   for line in lines {
     if line.actions is [:say(_)] { continue }
-    for at, text in font.wrap(line.text, text_width) {
+    for at, text in font.wrap_in_order(line.text, text_width) {
       rows.push(Row { line_number: line.number, text, is_continuation: at > 0 })
     }
   }

@@ -505,8 +505,9 @@ test "a name reads in its own direction in a box or a queue, whole or cut" (spel
   for page in Viewer(svg_of("new {name}\ncollect\nfree {name}")).steps() {
     for shape in page {
       if not shape.is_a("text", "name") or shape.classes.has("forwarding") { continue }
+      letters = screen.visible(shape.text).map(c => "{c}").join("")
       expect screen.from_left(shape.text, shape.is_right_to_left)
-        == screen.from_left(shape.text, screen.is_read_from_right(name))
+        == screen.from_left(letters, screen.is_read_from_right(name))
     }
   }
 }

@@ -9,12 +9,12 @@ type Class = ltr | rtl | arabic | digit | arabic_digit | separator | mark | neut
 table class_of(c: Char) -> Class {
   '\u{5b0}'..='\u{5bd}' or '\u{64b}'..='\u{652}' => :mark
   '\u{5d0}'..='\u{5ea}' or '\u{7c0}'..='\u{7ea}' => :rtl
-  '\u{1e900}'..='\u{1e943}'                      => :rtl
-  '\u{621}'..='\u{64a}'                          => :arabic
-  '\u{660}'..='\u{669}'                          => :arabic_digit
-  '0'..='9' or '\u{6f0}'..='\u{6f9}'             => :digit
-  ',' or '.' or ':'                              => :separator
-  else                                           => if unicode.is_letter(c) { :ltr } else { :neutral }
+  '\u{1e900}'..='\u{1e943}'          => :rtl
+  '\u{621}'..='\u{64a}'              => :arabic
+  '\u{660}'..='\u{669}'              => :arabic_digit
+  '0'..='9' or '\u{6f0}'..='\u{6f9}' => :digit
+  ',' or '.' or ':'                  => :separator
+  else                               => if unicode.is_letter(c) { :ltr } else { :neutral }
 }
 
 const isolate_ltr = '\u{2066}'
@@ -107,7 +107,7 @@ fn resolve_weak(edit units: [Unit], base: Class) {
 
 // Which way it pulls the neutral characters beside it.
 table side(class: Class) -> Class? {
-  :ltr                                        => :ltr
-  :rtl or :arabic or :digit or :arabic_digit  => :rtl
-  :separator or :mark or :neutral             => none
+  :ltr                                       => :ltr
+  :rtl or :arabic or :digit or :arabic_digit => :rtl
+  :separator or :mark or :neutral            => none
 }
