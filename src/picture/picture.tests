@@ -512,6 +512,17 @@ test "a name reads in its own direction in a box or a queue, whole or cut" (spel
   }
 }
 
+test "Hebrew narration that names objects is read in order from the right margin" {
+  // "First we free a and only then b."
+  first = "\u{5e7}\u{5d5}\u{5d3}\u{5dd} \u{5de}\u{5e9}\u{5d7}\u{5e8}\u{5e8}\u{5d9}\u{5dd}"
+  then = "\u{5d5}\u{5e8}\u{5e7} \u{5d0}\u{5d7}\u{5e8} \u{5db}\u{5da}"
+  words = "{first} \u{5d0}\u{5ea} a {then} \u{5d0}\u{5ea} b."
+  [row] = rows_at_step("say {words}\nnew a b\nfree a b", 2, "narration") else panic("it wrapped")
+  expect screen.from_left(row.text, row.is_right_to_left).char_list().reversed()
+    == words.char_list()
+  expect row.is_right_to_left and row.x == 1580
+}
+
 // This is from the last build that took no notice of right-to-left writing.
 test "a script in other left-to-right writing gives the same picture as it always has" {
   source = """
