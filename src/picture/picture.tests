@@ -523,6 +523,35 @@ test "Hebrew narration that names objects is read in order from the right margin
   expect row.is_right_to_left and row.x == 1580
 }
 
+table Opening | text: Str {
+  nothing     | ""
+  number      | "1. "
+  quote       | "«"
+  arabic_sign | "\u{61f}\u{661} "
+}
+
+type Spellings = List<Spelling> where 1 <= it.size <= 16
+
+test "every row of a title or a narration runs the way that its first letter does" (
+  opening: Opening,
+  spellings: Spellings,
+) {
+  // Each is long enough to wrap, and the two may run opposite ways.
+  words = spellings.map(spelled)
+  times = 1 + 200 / words.sum(word => word.char_count())
+  title = opening.text + "{words.join(" ")}. ".repeat(times)
+  narration = opening.text + "{words.reversed().join(", ")}. ".repeat(times)
+  source = "title {title}\nsay {narration}"
+  for (class, sentence) in [("title", title), ("narration", narration)] {
+    rows = rows_at_step(source, 2, class)
+    is_from_right = screen.is_read_from_right(sentence)
+    expect rows.size > 1
+    expect rows.all(row => row.is_right_to_left == is_from_right)
+    expect rows.all(row => row.x == if is_from_right { 1580 } else { 20 })
+    expect rows.map(row => row.text.replace(" ", "")).join("") == sentence.replace(" ", "")
+  }
+}
+
 // This is from the last build that took no notice of right-to-left writing.
 test "a script in other left-to-right writing gives the same picture as it always has" {
   source = """
