@@ -46,6 +46,8 @@ Titles, narration and captions wrap by estimated widths, since the viewer choose
 
 In the Script panel, captions and warnings, the names, sizes, numbers, arrows and punctuation stand from left to right as they're written, even if every name is Hebrew or Arabic. Each name itself reads in the direction of its first letter. The picture does that with Unicode's invisible isolate marks, which text copied from it will have. The map and the error messages are plain text, so a terminal or an editor may reorder their names.
 
+A `say` or a `title` whose first letter belongs to a right-to-left writing runs from right to left, starting at the right margin, on every row. Any other runs from left to right. Only the first letter counts, so a Hebrew sentence that starts with a Latin name is out of order: start it with a Hebrew word. Within the sentence the browser orders the words as it would any prose, so neighboring Latin names, as in `a, b`, stay together and read from the left, and neighboring Hebrew ones from the right.
+
 ## Freeing by hand
 
     new head mid:2 tail
@@ -116,7 +118,7 @@ The program panics, and writes no picture, if a collector is given a root or lin
 - **Scripts without sizes.** The three examples that have none have to give the picture that they gave before there were sizes, byte for byte.
 - **Scripts without `free`.** The example of fragmentation has to give the picture and the map that it gave before there was `free`.
 - **Fitting text.** Random names in several kinds of writing have to stay whole, or keep their start and their end in whole letters, within their room. Every capital outside A to Z has to get the room of a `W`.
-- **Right-to-left writing.** The tests put each row in order by a small version of Unicode's rules, as a browser would. Random names that mix several kinds of writing have to stand in the order written at every step, each in its own direction. A script in Greek, Russian, Hindi and Chinese has to give the picture that it gave before.
+- **Right-to-left writing.** The tests put each row in order by a small version of Unicode's rules, as a browser would. Random names that mix several kinds of writing have to stand in the order written at every step, each in its own direction, and every row of a random title or narration has to run the way that its first letter does. A script in Greek, Russian, Hindi and Chinese has to give the picture that it gave before.
 
 Fades and glides are tested on single shapes, and whole pictures only once they're at rest. Text widths are estimated. Nothing tests whether shapes overlap, and the look was checked by eye in Chromium alone.
 

@@ -119,6 +119,15 @@ fn letters_in(text: Str) -> List<Text> {
   letters
 }
 
+// The lecturer's own words. If they run from right to left, each row starts at the far side.
+pub fn Font.paragraph(self, text: Str, class: Str, width: Int, row_height: Int) -> Html {
+  lines = @wrap(text, width)
+  if not direction.runs_right_to_left(text) { return rows(lines, class, row_height) }
+  Html.join(List.filled_by(lines.size, row => {
+    "<text class='{class}' x='{width}' y='{row * row_height}' direction='rtl'>{lines[row]}</text>"
+  }))
+}
+
 pub fn rows(lines: [Text], class: Str, row_height: Int) -> Html {
   var parts = List<Html>()
   for row, line in lines {

@@ -114,11 +114,11 @@ fn Page.new(script: Script, scenes: [Scene]) -> Page {
 
 fn Page.sprites(edit self, scenes: [Scene], at: Size) -> List<Sprite> {
   scene = scenes[at]
-  rows = narration_font.wrap(scene.narration, text_width)
+  words = narration_font.paragraph(scene.narration, "narration", text_width, narration_pitch)
   narration = Sprite {
     key: "narration",
     layer: :back,
-    look: :drawing(lettering.rows(rows, "narration", narration_pitch)),
+    look: :drawing(words),
     pose: [margin, @narration_y],
   }
 
@@ -137,7 +137,7 @@ fn Page.sprites(edit self, scenes: [Scene], at: Size) -> List<Sprite> {
 
 fn Page.svg(self, elements: List<Html>) -> Text {
   height = @footer_top + footer_height
-  title = lettering.rows(title_font.wrap(@title, text_width), "title", title_pitch)
+  title = title_font.paragraph(@title, "title", text_width, title_pitch)
   document: Html = """
     <svg xmlns='http://www.w3.org/2000/svg' viewBox='0 0 {page_width} {height}'>
     <title>{@title}</title>
