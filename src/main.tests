@@ -425,6 +425,33 @@ test "the map and the error messages add nothing to a right-to-left name" with s
   })
 }
 
+// The real main, with about the memory that a map of one pass over 40 objects took when it kept
+// every step.
+fn main_in_small_memory() -> u8 {
+  tasks.isolated(limits: tasks.Limits { memory: 4000 << 10 }, () => main()) catch _ { 102 }
+}
+
+fn numbered_names(count: Int) -> Text { List.filled_by(count, at => "o{at}").join(" ") }
+
+test "a map of ten passes fits in the memory that one does" with scenarios {
+  names = numbered_names(40)
+  source = "memory 40\nnew {names}\n" + "collect\n".repeat(each(1, 10))
+  scenarios.run(main_in_small_memory, autostart: false, () => {
+    expect run_command("--map", input: source)
+      == CommandResult { stdout: "counting: {names}\nmarking: {names}\ncopying: {names}\n" }
+  })
+}
+
+test "--map of ten passes over 300 objects" with scenarios {
+  names = numbered_names(298) + " \u{5d0} \u{5d1}"
+  rest = names.trim_prefix("o0 o1 o2 ")
+  expect_map("memory 300\nnew {names}\ndrop o0 o2\n" + "collect\n".repeat(10), [
+    "counting: . o1 . {rest}",
+    "marking: . o1 . {rest}",
+    "copying: o1 {rest} . .",
+  ])
+}
+
 test "--map of an empty script has its one free slot" with scenarios {
   expect_map("", ["counting: .", "marking: .", "copying: ."])
 }
