@@ -442,6 +442,32 @@ test "a map of ten passes fits in the memory that one does" with scenarios {
   })
 }
 
+// Each leaves the same objects reachable. An @ stands for the round's number.
+table Round   | lines: Str {
+  collect     | "collect\n"
+  fill_memory | "new big@:8\ndrop big@\n"
+  cascade     | "new a@ b@ c@\nlink a@ -> b@ -> c@\ndrop c@ b@ a@\n"
+  leak        | "new ring@\nlink ring@ -> ring@\ndrop ring@\n"
+  by_hand     | "new a@:2 b@\nfree b@ a@\n"
+  relink      | "link o0 -> o1 -> o2\nunlink o0 -> o1 -> o2\n"
+  speak       | "say One.\nsay Two.\nsay Three.\n"
+}
+
+type Rounds = List<Round> where 1 <= it.size <= 4
+
+test "a map of any long exercise fits in the memory that one pass does" (rounds: Rounds)
+    with scenarios {
+  var source = "memory 40\nnew {numbered_names(32)}\n"
+  for at in 0..60 {
+    source += rounds[at % rounds.size].lines.replace("@", "{at}")
+  }
+
+  scenarios.run(main_in_small_memory, autostart: false, () => {
+    printed = run_command("--map", input: source)
+    expect printed.exit_code == 0 and printed.stdout.count(" o31") == 3
+  })
+}
+
 test "--map of ten passes over 300 objects" with scenarios {
   names = numbered_names(298) + " \u{5d0} \u{5d1}"
   rest = names.trim_prefix("o0 o1 o2 ")
