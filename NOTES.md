@@ -22,6 +22,7 @@ These cover objects of any size.
 14. `--out` never replaces a file that begins as a script does.
 15. The Script panel, captions and warnings show names in the order in which they're written, whatever their language.
 16. Allowing for right-to-left writing changes no map, no error message, and no picture of a script that has none.
+17. A map's memory doesn't grow with the number of passes.
 
 ## Other rules that a user would notice
 - An object takes as many slots as its size, however many links it has. They're the start of the first free run that's long enough, and the first of them is its address. Freeing it frees them all in one step.
@@ -55,4 +56,4 @@ These cover objects of any size.
 - In titles, narration and captions, a capital outside A to Z gets at least the room of a `W`. An A to Z with its accent typed as a separate mark is as wide as the bare letter.
 - A queue that's too long ends with a count of the rest.
 - A viewer that can't animate shows the last step.
-- Only a `memory` line's number has a limit. A script may have any number of lines and objects. Time and memory grow with the number of slots and links, times the steps.
+- Only a `memory` line's number has a limit. A script may have any number of lines and objects. Time, and a picture's memory, grow with the number of slots and links, times the steps.

@@ -73,6 +73,10 @@ For an answer key, `--map` gives the memory at the script's end in place of the 
 
 Each slot has its object's whole name, or `.` if it's free. Copying gives only its area in use, and a method that stopped gives its memory as it was then.
 
+## Long scripts
+
+A script may be of any length, but **a picture keeps every step in memory**, even with `--step`. With 1,000 objects, that's about 1.8 GB for one pass, and 0.7 GB more for each further one. A map takes only what its largest pass does, however many there are, which for those objects is about 0.5 GB.
+
 ## What's proved
 
 These hold of the collectors, for every memory and every size of object.
@@ -117,6 +121,7 @@ The program panics, and writes no picture, if a collector is given a root or lin
 - **From frames to picture.** The tests play the finished SVG, for random scripts and the examples, and read each panel as the audience would: boxes by the slots that they cover, arrows by their ends and colors by the legend. At each step it has to show all of its method's frame, and no more.
 - **Scripts without sizes.** The three examples that have none have to give the picture that they gave before there were sizes, byte for byte.
 - **Scripts without `free`.** The example of fragmentation has to give the picture and the map that it gave before there was `free`.
+- **A map's memory.** Ten passes, and random exercises of 60 rounds, have to fit in the memory that one pass is given.
 - **Fitting text.** Random names in several kinds of writing have to stay whole, or keep their start and their end in whole letters, within their room. Every capital outside A to Z has to get the room of a `W`.
 - **Right-to-left writing.** The tests put each row in order by a small version of Unicode's rules, as a browser would. Random names that mix several kinds of writing have to stand in the order written at every step, each in its own direction, and every row of a random title or narration has to run the way that its first letter does. A script in Greek, Russian, Hindi and Chinese has to give the picture that it gave before.
 
@@ -124,6 +129,6 @@ Fades and glides are tested on single shapes, and whole pictures only once they'
 
 ## The code
 
-`memory` and `reach` define the memory and reachability, and `counting`, `marking` and `copying` are the collectors. `by_hand` frees an object for any of them. `leaks` finds abandoned rings, with `rings` and `paths`, and `proofs/` has the longer lemmas. `script` and `program` read and check a script. `lanes/` turns the collectors' steps into captioned frames, `storyboard` lines those up, `picture/` draws them, and `memory_map` writes the last as text.
+`memory` and `reach` define the memory and reachability, and `counting`, `marking` and `copying` are the collectors. `by_hand` frees an object for any of them. `leaks` finds abandoned rings, with `rings` and `paths`, and `proofs/` has the longer lemmas. `script` and `program` read and check a script. `lanes/` turns the collectors' steps into captioned frames, `storyboard` lines those up, `picture/` draws them, and `memory_map` writes the last as text, without keeping the others.
 
 Among the tests, `model` makes the random scripts and `replay` is the plain version of each method. `picture/viewer` plays an SVG, `picture/screen` orders its text, and `picture/audience` reads it.

@@ -4,7 +4,7 @@ import io
 import system
 import ./memory_map
 import ./picture/picture
-import ./script { Mistake }
+import ./script { Mistake, Script }
 import ./storyboard
 
 // Plays a script under three garbage collectors, side by side, and writes an animated SVG.
@@ -45,15 +45,17 @@ fn run(options: Options) {
   if output is some(path) { refuse_if_script(path, source) }
 
   parsed = script.parse(source.utf8() else fail Unusable { message: "the script isn't UTF-8 text" })
+  contents = if options.map { memory_map.text(parsed) } else { draw(parsed, options) }
+  io.save_or_print(output, add => add(contents))
+}
+
+fn draw(parsed: Script, options: Options) -> Text {
   scenes = storyboard.play(parsed)
-  contents = match options.step {
-    none if options.map => memory_map.text(scenes)
+  match options.step {
     none => picture.draw(parsed, scenes, options.speed)
     some(step) if step <= scenes.size => picture.draw_still(parsed, scenes, step - 1)
     some(_) => fail Unusable { message: "--step is past the last step, which is {scenes.size}" }
   }
-
-  io.save_or_print(output, add => add(contents))
 }
 
 // A script that's piped in has no path to compare, so this goes by what's in the file.

@@ -1,13 +1,24 @@
 // Each method's memory at the script's end, as text for an answer key.
-import ./storyboard { Method, Scene }
+import ./frame { Frame }
+import ./script { Script }
+import ./storyboard { Method }
 
-pub fn text(scenes: [Scene]) -> Text { Method.all.map(method => row(scenes, method)).join("") }
+pub fn text(script: Script) -> Text {
+  var stopped_at: [Int?; 3] = [none; 3]
+  last = storyboard.play_to_end(script, scene => {
+    for lane, shown in scene.frames {
+      if shown.has_stopped and stopped_at[lane] is none { stopped_at[lane] = scene.line_number }
+    }
+  })
 
-fn row(scenes: [Scene], method: Method) -> Text {
+  Method.all.map(method => row(method, last.frame(method), stopped_at[Int(method)])).join("")
+}
+
+fn row(method: Method, shown: Frame, stopped_at: Int?) -> Text {
   var written = "{method.name}:", owner = ""
 
   // A method that has stopped goes on showing its memory as it was then.
-  for cell in scenes[scenes.size - 1].frame(method).active_cells() {
+  for cell in shown.active_cells() {
     match cell {
       :free | :just_freed(_, _) => owner = "."
       :object(occupant) => owner = occupant.name
@@ -18,7 +29,6 @@ fn row(scenes: [Scene], method: Method) -> Text {
     written += " {owner}"
   }
 
-  stopped_at = scenes.first_where(scene => scene.frame(method).has_stopped)?.line_number
   if stopped_at is some(number) { written += " (out of memory at line {number})" }
   written + "\n"
 }

@@ -21,11 +21,21 @@ pub data Scene {
 pub fn Scene.frame(self, method: Method) -> read Frame { @frames[Int(method)] }
 
 pub fn play(script: Script) -> List<Scene> {
+  var scenes = List<Scene>()
+  last = play_to_end(script, scene => scenes.push(scene))
+  scenes.push(last)
+  scenes
+}
+
+// Returns the closing scene, once `watch` has seen each of the others. Every scene has three whole
+// memories, so this holds on to no more than one action's frames.
+pub fn play_to_end(script: Script, watch: fn(Scene)) -> Scene {
   size = script.memory_size
   var program = Program(size), counting = CountingLane(size)
   var marking = TracingLane(:marking, size), copying = TracingLane(:copying, size)
   var scene = Scene { frames: [counting.opening(), marking.opening(), copying.opening()] }
-  var scenes: List<Scene> = [scene], reachable = Set<Text>()
+  var reachable = Set<Text>()
+  watch(scene)
 
   for line in script.lines {
     scene.line_number = line.number
@@ -45,27 +55,25 @@ pub fn play(script: Script) -> List<Scene> {
       scene.is_routine = action is :create(_, _) | :change(_)
         and reachable.has_all(reachable_before)
         and lanes.all(frames => frames.size <= 1 and not frames.any(shown => shown.has_stopped))
-      scenes += side_by_side(edit scene, lanes)
+      side_by_side(edit scene, lanes, watch)
     }
   }
 
-  scenes.push(closing(scene))
-  scenes
+  closing(scene)
 }
 
 // The methods start each action together, and one that finishes early waits for the others.
 // `scene` is left as the last of the scenes.
-fn side_by_side(edit scene: Scene, lanes: [List<Frame>; 3]) -> List<Scene> {
-  var scenes = List<Scene>()
-  while scenes.is_empty() or lanes.any(frames => scenes.size < frames.size) {
+fn side_by_side(edit scene: Scene, lanes: [List<Frame>; 3], watch: fn(Scene)) {
+  var step = 0
+  while step == 0 or lanes.any(frames => step < frames.size) {
     for lane, frames in lanes {
-      if scenes.size < frames.size { scene.frames[lane] = frames[scenes.size] }
+      if step < frames.size { scene.frames[lane] = frames[step] }
     }
 
-    scenes.push(scene)
+    watch(scene)
+    step += 1
   }
-
-  scenes
 }
 
 fn closing(take scene: Scene) -> Scene {

@@ -213,6 +213,7 @@ test "slots, work queues, totals and captions follow a plain version of each met
 ) {
   sample = model.random_script(seed, size, each(Style.all), each(Sizing.all), each(Freeing.all))
   scenes = play(script.parse(sample.source()))
+  map = memory_map.text(script.parse(sample.source()))
   for (method, kind) in [
     (Method.counting, Kind.counting),
     (:marking, :marking),
@@ -239,7 +240,7 @@ test "slots, work queues, totals and captions follow a plain version of each met
       }
     }
 
-    expect memory_map.text(scenes).lines()[Int(method)] == plain.map() + ending
+    expect map.lines()[Int(method)] == plain.map() + ending
   }
 }
 

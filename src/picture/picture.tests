@@ -319,7 +319,7 @@ test "a script without sizes gives the same picture as it always has" {
 test "a script without free gives the same picture and map as it always has" {
   source = example("fragmentation.gc")
   expect codec.hex(sha256.sha256(svg_of(source))).starts_with("0867fbe40ab3af78")
-  expect memory_map.text(storyboard.play(script.parse(source))).lines() == [
+  expect memory_map.text(script.parse(source)).lines() == [
     "counting: . . user . . session (out of memory at line 14)",
     "marking: . . user . . session (out of memory at line 14)",
     "copying: user session video video video .",
