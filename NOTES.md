@@ -1,8 +1,5 @@
 # Notes
 
-## Open question
-Should a script be able to show a dangling pointer? The ticket has `free` take any name that has a root, but after `new a b` and `link a -> b`, `free b` would free an object that the program can still reach through a. That breaks rule 1, which is SPEC.md's, so it's refused. `unlink a -> b` first, or `free a b`, works.
-
 ## Rules that must always hold
 These cover objects of any size.
 
@@ -33,11 +30,11 @@ These cover objects of any size.
 - A stopped method that had enough free slots blames fragmentation, even if it also keeps garbage, and gives the slots needed, the slots free and the longest free run. Otherwise it blames garbage.
 - A script is refused with `no room` if its reachable objects and a new one together exceed the memory.
 - A script can't name an object that's unreachable by then, since no real program could.
-- `free` takes names as `drop` does, and refuses what `drop` would in the same words. It also refuses an object that would still be reachable without its root, and names an object that links to it.
+- `free` takes names as `drop` does, and refuses what `drop` would in the same words. It also refuses an object that would still be reachable without its root, and names an object that links to it. So a script can't show a dangling pointer.
 - For each name, every method that's running lets go of the root and frees the slots in one step, which isn't brisk. Its panel shows the just-freed outline, highlighted, and a caption with the name and `by hand`. Freed goes up by one, and a later `new` may take the slots, under copying too.
 - An object that's freed by hand takes its own links with it. Counting frees the targets that reach 0 in the steps that follow, and the other two keep them until a pass.
 - A link from the object itself, from garbage, or from what only the object leads to doesn't stop a `free`. It goes in the same step, so no reference is left, and it never points at the slots' next object. So freeing one member of a ring by hand breaks the ring.
-- A name is made of letters, digits and `_`. The letters and digits may be from any language, with their accents and vowel signs. It can't be used for a second object.
+- A name is made of letters, digits and `_`. The letters and digits may be from any language, with their accents and vowel signs, but no joiner or middle dot. It can't be used for a second object.
 - An object has at most one root, and at most one link to any one object. Adding one that's there, or removing one that isn't, is refused.
 - `title` and `memory` may each come once, on any line, and apply from the start.
 - LF, CR LF and a lone CR each end one line, even when one file mixes them. Line numbers count them so.
@@ -50,7 +47,7 @@ These cover objects of any size.
 - If any object in the script is larger than one slot, each meter gives its longest free run at every step. Copying's is within the area in use, or the fresh one during a pass.
 - `--map` gives each method's memory at the script's end, or when it stopped. It ignores `--speed`, and can't be used with `--step`.
 - Steps that only build objects up are brisk, and the rest wait for their captions to be read, with or without spaces between the words. `--speed` is from 0.01 to 100.
-- A name is cut to 9 columns in a queue, 11 in a box with a count or a tick, and 16 in any other box. Beside the `…`, half go to its start and half to its end, and an odd one goes to the end.
+- A name is cut to 9 columns in a queue, 11 in a box with a count, a tick or a just-freed object's cross, and 16 in any other box. Beside the `…`, half go to its start and half to its end, and an odd one goes to the end.
 - A cut never parts a letter from its accents or vowel signs, which are what Unicode calls marks. A first or last letter that's wider than its half takes room from the other side, and if those two alone don't fit, they're squeezed.
 - A name reads in the direction of its first letter, and from left to right if it has none. That holds in a box and a queue too, and for each piece of a name that's cut or broken across rows.
 - In titles, narration and captions, a capital outside A to Z gets at least the room of a `W`. An A to Z with its accent typed as a separate mark is as wide as the bare letter.

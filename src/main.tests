@@ -571,6 +571,14 @@ test "what the audience sees when an object is freed by hand" with scenarios {
   })
 }
 
+test "a just-freed name is cut to 11 columns" with scenarios {
+  with_tool(() => {
+    still = Viewer(run_command("--step 3", input: "new customer_order\nfree customer_order").stdout)
+    expect Audience(still).panel(still.without_animation(), "Mark and sweep").slots
+      == ["custo…order ✕"]
+  })
+}
+
 test "the help lists free" with scenarios {
   with_tool(() => { expect run_command("--help").stdout.contains("free a,") })
 }
