@@ -10,7 +10,7 @@ Plays one short script under reference counting, mark and sweep, and copying col
 
 With no file it reads standard input, and with no `-o` it prints. It exits with 1 for a mistake in the script, whose line it names, and with 2 for a bad option or file.
 
-`-o` or `--out` refuses an existing file whose first word, after blank lines and comments, is one of the commands below. It also refuses the script that's being played, or an exact copy. Any other file is replaced, such as an old picture, an old map or an empty file. A pipe can't say where its text came from, so the rule has a limit. A script isn't recognized if it has only comments, starts with a misspelled command or is in UTF-16, and a note that starts with `new` or `free` is taken for one.
+`-o` or `--out` refuses an existing file whose first word, after blank lines and comments, is one of the commands below. It also refuses the script that's being played, an exact copy of it, and a file that it can't read. Any other file is replaced, such as an old picture, an old map or an empty file. A pipe can't say where its text came from, so the rule has a limit. A script isn't recognized if it has only comments, starts with a misspelled command or is in UTF-16, and a note that starts with `new` or `free` is taken for one.
 
 ## Scripts
 
@@ -75,7 +75,7 @@ Each slot has its object's whole name, or `.` if it's free. Copying gives only i
 
 ## Long scripts
 
-A script may be of any length, but **a picture keeps every step in memory**, even with `--step`. With 1,000 objects, that's about 1.8 GB for one pass, and 0.7 GB more for each further one. A map takes only what its largest pass does, however many there are, which for those objects is about 0.5 GB.
+A script may be of any length, but **a picture keeps every step in memory**, even with `--step`. With 1,000 objects, that's about 1.6 GB for one pass, and 0.8 GB more for each further one. A map takes only what its largest pass does, however many there are, which for those objects is about 0.5 GB.
 
 ## What's proved
 
