@@ -3,7 +3,8 @@ import tasks
 import server/scenarios {
   CommandResult, check_all_or_nothing, read_file, read_file_bytes, run_command, write_file,
 }
-import ./picture/audience { Audience }
+import ./picture/audience
+import ./picture/played { Played }
 import ./picture/viewer { Viewer }
 
 const ring = "title A ring\nmemory 3\nnew a b # two\nlink a -> b -> a\nsay Look.\ndrop a\nhold a\nunlink a -> b\ndrop a b\ncollect\n"
@@ -65,12 +66,7 @@ table SampleLine | text: Str {
 type EndedLines = List<(SampleLine, Ending)> where it.size <= 12
 
 fn picture_or_refusal(source: Str) -> Text {
-  {
-    parsed = script.parse(source)
-    picture.draw(parsed, storyboard.play(parsed), 1.0)
-  } catch e {
-    "line {e.line_number}: {e.message}"
-  }
+  Played(source).svg() catch e { "line {e.line_number}: {e.message}" }
 }
 
 test "a script gives the same picture or refusal, whichever line endings it has" (
@@ -265,29 +261,28 @@ test "--speed shortens the whole animation" with scenarios {
 test "what the audience sees in the middle of a pass, and at the end" with scenarios {
   with_tool(() => {
     source = "new a b c d\nlink a -> b -> a\nlink c -> d\ndrop a b d\ncollect"
-    animation = Viewer(run_command("", input: source).stdout)
-    (audience, steps) = (Audience(animation), animation.steps())
+    steps = audience.steps(run_command("", input: source).stdout)
     (middle, end) = (steps[12], steps[steps.size - 1])
 
-    counting = audience.panel(end, "Reference counting")
+    counting = end.panel("Reference counting")
     expect counting.slots
       == ["a 1 (kept by mistake)", "b 1 (kept by mistake)", "c 1 (reachable)", "d 1 (reachable)"]
     expect counting.arrows
       == ["0 → 1 (kept by mistake)", "1 → 0 (kept by mistake)", "2 → 3 (reachable)", "root → 2"]
     expect counting.warning.starts_with("Abandoned ring: a and b. ")
 
-    marking = audience.panel(middle, "Mark and sweep")
+    marking = middle.panel("Mark and sweep")
     expect marking.slots
       == ["a (unreachable)", "b (unreachable)", "c (in the work queue)", "d (reachable)"]
     expect marking.queue == ["c"]
-    expect audience.panel(end, "Mark and sweep").slots == ["", "", "c (reachable)", "d (reachable)"]
+    expect end.panel("Mark and sweep").slots == ["", "", "c (reachable)", "d (reachable)"]
 
-    copying = audience.panel(middle, "Copying")
+    copying = middle.panel("Copying")
     expect copying.slots[2] == "→ slot 4 (forwarding address)"
     expect copying.arrows[2..]
       == ["2 → 4 (forwarding address)", "4 → 3 (in the work queue)", "root → 4"]
 
-    copied = audience.panel(end, "Copying")
+    copied = end.panel("Copying")
     expect copied.slots[4..] == ["c (reachable)", "d (reachable)", "", ""]
     expect copied.arrows == ["4 → 5 (reachable)", "root → 4"]
     expect copied.figures == ["2 used + 6 free = 8 slots", "freed 2 · moved 2 · garbage kept 0"]
@@ -297,8 +292,8 @@ test "what the audience sees in the middle of a pass, and at the end" with scena
 test "the meter doesn't blame a ring for garbage that counting is about to free" with scenarios {
   with_tool(() => {
     source = "new a b x y z\nlink a -> b -> a\nlink x -> y -> z\ndrop a b y z x"
-    still = Viewer(run_command("--step 15", input: source).stdout)
-    counting = Audience(still).panel(still.without_animation(), "Reference counting")
+    still = audience.still(run_command("--step 15", input: source).stdout)
+    counting = still.panel("Reference counting")
     expect counting.queue == ["x"]
     expect counting.bars == ["0..2 (kept by mistake)", "2..5 (unreachable)"]
   })
@@ -308,15 +303,14 @@ test "objects that are numbered at the end can be told apart" with scenarios {
   with_tool(() => {
     source = "new list_node_1 list_node_2 customer_order_1 customer_order_2\ncollect\n"
     expect run_command("--step 7 -o names.svg", input: source) == CommandResult {}
-    still = Viewer(read_file("names.svg") else "")
-    (audience, page) = (Audience(still), still.without_animation())
+    still = audience.still(read_file("names.svg") else "")
 
-    marking = audience.panel(page, "Mark and sweep")
+    marking = still.panel("Mark and sweep")
     expect marking.queue == ["list…de_1", "list…de_2", "cust…er_1", "cust…er_2"]
     expect marking.slots.map(slot => "{slot.cut(' ').0}")
       == ["list_node_1", "list_node_2", "customer_order_1", "customer_order_2"]
     expect marking.caption.contains("customer_order_1 and customer_order_2")
-    expect audience.panel(page, "Reference counting").slots.map(slot => "{slot.cut(' ').0}")
+    expect still.panel("Reference counting").slots.map(slot => "{slot.cut(' ').0}")
       == ["list_node_1", "list_node_2", "custo…der_1", "custo…der_2"]
   })
 }
@@ -326,11 +320,10 @@ test "what the audience sees when there are enough free slots, but too few toget
   with_tool(() => {
     source = "memory 6\nnew a:2 b c:2 d\ndrop a c\nnew big:3\n"
     expect run_command("--step 17 -o holes.svg", input: source) == CommandResult {}
-    still = Viewer(read_file("holes.svg") else "")
-    (audience, page) = (Audience(still), still.without_animation())
+    still = audience.still(read_file("holes.svg") else "")
 
     for (heading, count) in [("Reference counting", " 1"), ("Mark and sweep", "")] {
-      stopped = audience.panel(page, heading)
+      stopped = still.panel(heading)
       expect stopped.slots == ["", "", "b{count} (reachable)", "", "", "d{count} (reachable)"]
       expect stopped.caption.starts_with("Out of memory! Fragmentation ")
       expect stopped.caption.contains("3 slots needed, 4 free, longest free run 2.")
@@ -338,7 +331,7 @@ test "what the audience sees when there are enough free slots, but too few toget
         == ["2 used + 4 free = 6 slots", "freed 2 · moved 0 · garbage kept 0", "longest free run 2"]
     }
 
-    copying = audience.panel(page, "Copying")
+    copying = still.panel("Copying")
     expect copying.slots[6..] == ["b (reachable)", "d (reachable)", "big (reachable)", "|", "|", ""]
     expect copying.arrows == ["root → 6", "root → 7", "root → 8"]
     expect copying.caption == "big takes slots 8 to 10."
@@ -349,8 +342,8 @@ test "what the audience sees when there are enough free slots, but too few toget
 
 test "the meter's bar counts slots, and its garbage kept counts objects" with scenarios {
   with_tool(() => {
-    animation = Viewer(run_command("", input: "new a:2 b:3\nlink b -> b\ndrop b").stdout)
-    counting = Audience(animation).panel(animation.without_animation(), "Reference counting")
+    end = audience.still(run_command("", input: "new a:2 b:3\nlink b -> b\ndrop b").stdout)
+    counting = end.panel("Reference counting")
     expect counting.bars == ["0..2 (reachable)", "2..5 (kept by mistake)"]
     expect counting.figures
       == ["5 used + 0 free = 5 slots", "freed 0 · moved 0 · garbage kept 1", "longest free run 0"]
@@ -554,15 +547,14 @@ test "what the audience sees when an object is freed by hand" with scenarios {
     expect run_command("--step 9", input: source)
       == refusal(2, "--step is past the last step, which is 8")
     expect run_command("--step 6 -o by-hand.svg", input: source) == CommandResult {}
-    still = Viewer(read_file("by-hand.svg") else "")
-    (audience, page) = (Audience(still), still.without_animation())
+    still = audience.still(read_file("by-hand.svg") else "")
 
     for (heading, b, queue) in [
       ("Reference counting", "b 0 (in the work queue)", "b"),
       ("Mark and sweep", "b (unreachable)", ""),
       ("Copying", "b (unreachable)", ""),
     ] {
-      panel = audience.panel(page, heading)
+      panel = still.panel(heading)
       expect panel.slots[..3] == ["a ✕", b, "|"] and panel.focus == [0]
       expect panel.queue.join(" ") == queue and panel.arrows.is_empty()
       expect panel.caption.starts_with("a is freed by hand.")
@@ -573,9 +565,10 @@ test "what the audience sees when an object is freed by hand" with scenarios {
 
 test "a just-freed name is cut to 11 columns" with scenarios {
   with_tool(() => {
-    still = Viewer(run_command("--step 3", input: "new customer_order\nfree customer_order").stdout)
-    expect Audience(still).panel(still.without_animation(), "Mark and sweep").slots
-      == ["custo…order ✕"]
+    still = audience.still(
+      run_command("--step 3", input: "new customer_order\nfree customer_order").stdout
+    )
+    expect still.panel("Mark and sweep").slots == ["custo…order ✕"]
   })
 }
 
@@ -592,8 +585,6 @@ test "a damaged script is drawn or refused" (position: u16, new_byte: u8?) {
   index = Int(position) % input.size
   if new_byte is some(byte) { input[index] = byte } else { input.truncate(index) }
   _ = tasks.isolated(limits: tasks.Limits { cpu: :total(5s), memory: 1 << 28 }, () => {
-    parsed = script.parse(input.utf8_lossy()) catch _ { return 0 }
-    scenes = storyboard.play(parsed) catch _ { return 0 }
-    picture.draw(parsed, scenes, 1.0).size
+    picture_or_refusal(input.utf8_lossy()).size
   })
 }

@@ -16,10 +16,27 @@ pub data Panel {
   warning: Text,
 }
 
-pub type Audience { colors: Map<Text, Text>, fills: Map<Text, Text>, meanings: Map<Text, Text> }
+// The shapes in view at one step.
+pub type View { audience: Audience, page: List<Shape> }
+
+// A still, or else an animation's last step.
+pub fn still(svg: Str) -> View {
+  viewer = Viewer(svg)
+  View { audience: Audience(viewer), page: viewer.without_animation() }
+}
+
+pub fn steps(svg: Str) -> List<View> {
+  viewer = Viewer(svg)
+  audience = Audience(viewer)
+  viewer.steps().map(page => View { audience, page })
+}
+
+pub fn View.panel(self, heading: Str) -> Panel { @audience.panel(@page, heading) }
+
+type Audience { colors: Map<Text, Text>, fills: Map<Text, Text>, meanings: Map<Text, Text> }
 
 // Learns from the legend what each color means.
-pub fn Audience.new(viewer: Viewer) -> Audience {
+fn Audience.new(viewer: Viewer) -> Audience {
   var audience = Audience {
     colors: viewer.styles("color"),
     fills: viewer.styles("fill"),
@@ -80,7 +97,7 @@ pub fn current_rows(page: [Shape]) -> List<Shape> {
   inside(page, highlight).filter(shape => shape.is_a("text", "code"))
 }
 
-pub fn Audience.panel(self, page: [Shape], heading: Str) -> Panel {
+fn Audience.panel(self, page: [Shape], heading: Str) -> Panel {
   title = only(page.filter(shape => shape.is_a("text", "heading") and shape.text == heading))
   outline =
     only(page.filter(shape => shape.is_a("rect", "panel") and shape.covers(title.x, title.y)))

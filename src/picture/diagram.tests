@@ -1,11 +1,5 @@
-import ../script
-import ../storyboard
-
-const examples: [Str; 4] = [ring, sharing, out_of_memory, fragmentation]
-const ring: Str = embed "../../examples/ring.gc"
-const sharing: Str = embed "../../examples/sharing.gc"
-const out_of_memory: Str = embed "../../examples/out-of-memory.gc"
-const fragmentation: Str = embed "../../examples/fragmentation.gc"
+import ../examples
+import ./played { Played }
 
 fn is_on_edge(box: Sprite, x: Int, y: Int) -> Bool {
   (x == box.pose[0] or x == box.pose[0] + slot_width) and (y - box.pose[1]).abs() < slot_height / 2
@@ -28,16 +22,16 @@ fn leads_to(sprites: [Sprite], name: Str, x: Int, y: Int) -> Bool {
 }
 
 test "while objects move, each reference has an arrow that stays on its boxes" {
-  parsed = script.parse(examples[each(0..4)])
+  played = Played(examples.each_source())
   layout = Diagram {
     key: "test",
     top: 0,
     rail_x: 300,
     area_lefts: [100, 400],
-    area_size: parsed.memory_size,
+    area_size: played.script.memory_size,
   }
 
-  for scene in storyboard.play(parsed) {
+  for scene in played.scenes {
     shown = scene.frame(:copying)
     sprites = layout.sprites(shown)
     var arrows = 0

@@ -1,19 +1,16 @@
 import codec
 import sha256
+import ../examples
 import ../frame { Frame, Occupant }
 import ../memory_map
 import ../model { Freeing, Sizing, SmallMemory, Style }
-import ./audience { Audience, Panel }
+import ./audience { Panel }
+import ./played { Played }
 import ./screen
 import ./viewer { Shape, Viewer }
 
-fn svg_of(source: Str) -> Text {
-  parsed = script.parse(source)
-  draw(parsed, storyboard.play(parsed), 1.0)
-}
-
 test "the lecturer's words can't become markup" {
-  svg = svg_of("title </title><script>\nsay a < b & \u{1}<script>")
+  svg = Played("title </title><script>\nsay a < b & \u{1}<script>").svg()
   expect not svg.contains("<script") and not svg.contains("\u{1}")
   expect svg.contains("a &lt; b &amp; ")
 }
@@ -66,8 +63,8 @@ test "the step at which counting runs out of memory isn't brisk" {
 
 test "a long narration pushes the panels down by whole rows" {
   tops = ["word", "word ".repeat(40)].map(words => {
-    parsed = script.parse("say {words}")
-    Page(parsed, storyboard.play(parsed)).panels[0].top
+    played = Played("say {words}")
+    Page(played.script, played.scenes).panels[0].top
   })
 
   expect tops[1] == tops[0] + narration_pitch
@@ -85,7 +82,7 @@ table measured_width(letter: Char) -> Int {
 
 test "a narration in Russian capitals wraps inside the page" {
   words = List.filled(5, "ШИРОКИЕ ЖЁЛТЫЕ ЩУКИ ЖДУТ ШУМНЫХ МЫШЕЙ").join(" ")
-  page = Viewer(svg_of("say {words}\nnew a")).steps()[1]
+  page = Viewer(Played("say {words}\nnew a").svg()).steps()[1]
   expect audience.narration(page) == words
   for row in page.filter(shape => shape.is_a("text", "narration")) {
     expect row.x + 21 * row.text.char_list().sum(measured_width) / 1000 <= 1600
@@ -96,13 +93,8 @@ test "a narration in Russian capitals wraps inside the page" {
 fn rows_of_prose(letter: Str, lengths: [WordLength]) -> List<Text> {
   words = lengths.map(length => letter.repeat(length)).join(" ")
   name = letter.repeat(lengths[0])
-  parsed =
-    script.parse("title {words}\nsay {words}\nnew {name}\nlink {name} -> {name}\ndrop {name}")
-  Viewer(draw_still(parsed, storyboard.play(parsed), 4))
-    .without_animation()
-    .filter(
-      shape => shape.classes.any(class => class is "title" | "narration" | "caption" | "warning")
-    )
+  Played("title {words}\nsay {words}\nnew {name}\nlink {name} -> {name}\ndrop {name}")
+    .rows_at_step(5, ["title", "narration", "caption", "warning"])
     .map(shape => "{shape.text}")
 }
 
@@ -135,16 +127,14 @@ test "each step of the animation comes to rest as the still of that step" (
   sizing: Sizing,
   freeing: Freeing,
 ) {
-  parsed = script.parse(model.random_script(seed, size, style, sizing, freeing).source())
-  scenes = storyboard.play(parsed)
-  animation = Viewer(draw(parsed, scenes, 1.0))
+  played = Played(model.random_script(seed, size, style, sizing, freeing).source())
+  animation = Viewer(played.svg())
   steps = animation.steps()
-  expect steps.size == scenes.size
+  expect steps.size == played.scenes.size
   expect animation.without_animation() == steps[steps.size - 1]
 
-  at = Int(seed) % scenes.size
-  expect unordered(Viewer(draw_still(parsed, scenes, at)).without_animation())
-    == unordered(steps[at])
+  at = Int(seed) % steps.size
+  expect unordered(played.shapes_at_step(at + 1)) == unordered(steps[at])
 }
 
 fn legend_meaning(occupant: Occupant) -> Str {
@@ -261,17 +251,15 @@ fn expected_panel(method: Method, shown: Frame, area_size: Size, has_sizes: Bool
 
 // storyboard.tests checks the rules in the frames. This carries them over to the picture.
 fn check_panels(source: Str) {
-  parsed = script.parse(source)
-  scenes = storyboard.play(parsed)
-  animation = Viewer(draw(parsed, scenes, 1.0))
-  (audience, steps) = (Audience(animation), animation.steps())
-  expect steps.size == scenes.size
+  played = Played(source)
+  steps = audience.steps(played.svg())
+  expect steps.size == played.scenes.size
 
-  has_sizes = parsed.lines.any(line => line.text.has(':'))
-  for at, scene in scenes {
+  has_sizes = played.script.lines.any(line => line.text.has(':'))
+  for at, scene in played.scenes {
     for method in Method.all {
-      expect audience.panel(steps[at], expected_labels(method).0)
-        == expected_panel(method, scene.frame(method), parsed.memory_size, has_sizes)
+      expect steps[at].panel(expected_labels(method).0)
+        == expected_panel(method, scene.frame(method), played.script.memory_size, has_sizes)
     }
   }
 }
@@ -286,39 +274,34 @@ test "at each step of a random script, each panel shows all of its method's fram
   check_panels(model.random_script(seed, size, style, sizing, freeing).source())
 }
 
-const examples = embed "../../examples/"
-
-test "so do the panels of the examples" {
-  check_panels(examples[each(0..examples.size)].1.utf8_lossy())
-}
+test "so do the panels of the examples" { check_panels(examples.each_source()) }
 
 test "so do panels whose queues are too long to show" {
   check_panels("new a b c d e f g h i j\ncollect")
 }
 
 test "a larger object that was just freed has an outline that can be seen" {
-  expect svg_of("new a:2\ndrop a").contains("height='86' rx='5' style='stroke: currentColor;")
+  expect Played("new a:2\ndrop a").svg().contains("height='86' rx='5' style='stroke: currentColor;")
 }
 
-fn example(name: Str) -> Text {
-  (_, source) = examples.first_where(file => file.0 == name) else panic("it's missing")
-  source.utf8_lossy()
+// A picture is pinned by the start of its SHA-256. Only a change that's meant to alter the picture
+// should alter that.
+fn expect_pinned(source: Str, digest: Str) {
+  expect codec.hex(sha256.sha256(Played(source).svg())).starts_with(digest)
 }
 
-// The start of each picture's SHA-256, from the last build in which every object took one slot.
-test "a script without sizes gives the same picture as it always has" {
+test "the examples whose objects each take one slot give their pinned pictures" {
   (name, digest) = each(
     ("out-of-memory.gc", "bd484a443ae12dcc"),
     ("ring.gc", "764b80834064d0db"),
     ("sharing.gc", "104087c4eef9ca81"),
   )
-  expect codec.hex(sha256.sha256(svg_of(example(name)))).starts_with(digest)
+  expect_pinned(examples.source(name), digest)
 }
 
-// These are from the last build that had no `free`.
-test "a script without free gives the same picture and map as it always has" {
-  source = example("fragmentation.gc")
-  expect codec.hex(sha256.sha256(svg_of(source))).starts_with("0867fbe40ab3af78")
+test "the example of fragmentation gives its pinned picture and map" {
+  source = examples.source("fragmentation.gc")
+  expect_pinned(source, "0867fbe40ab3af78")
   expect memory_map.text(script.parse(source)).lines() == [
     "counting: . . user . . session (out of memory at line 14)",
     "marking: . . user . . session (out of memory at line 14)",
@@ -327,9 +310,9 @@ test "a script without free gives the same picture and map as it always has" {
 }
 
 test "the example of fragmentation fits a 16:9 slide, and only copying gets to its end" {
-  parsed = script.parse(example("fragmentation.gc"))
-  scenes = storyboard.play(parsed)
-  expect Page(parsed, scenes).footer_top + footer_height <= 900
+  played = Played(examples.source("fragmentation.gc"))
+  scenes = played.scenes
+  expect Page(played.script, scenes).footer_top + footer_height <= 900
   expect scenes[scenes.size - 1].frames.map(shown => shown.caption.contains("Fragmentation"))
     == [true, true, false]
 }
@@ -340,7 +323,8 @@ test "wherever a numbered object's name is drawn, it shows its start and its num
   length: StemLength,
 ) {
   (a, b) = ("n{"x".repeat(length)}1", "n{"x".repeat(length)}2")
-  for page in Viewer(svg_of("new {a} {b}\nlink {a} -> {b}\ndrop {b}\ncollect\ndrop {a}")).steps() {
+  for page in Viewer(Played("new {a} {b}\nlink {a} -> {b}\ndrop {b}\ncollect\ndrop {a}").svg())
+      .steps() {
     for shape in page {
       if not shape.is_a("text", "name") or shape.classes.has("forwarding") { continue }
       expect shape.text.starts_with("nx")
@@ -350,18 +334,18 @@ test "wherever a numbered object's name is drawn, it shows its start and its num
 }
 
 test "each step shows the lecturer's words, and highlights the line that's being played" {
-  parsed = script.parse(examples[each(0..examples.size)].1.utf8_lossy())
-  scenes = storyboard.play(parsed)
-  for at, page in Viewer(draw(parsed, scenes, 1.0)).steps() {
+  played = Played(examples.each_source())
+  scenes = played.scenes
+  for at, page in Viewer(played.svg()).steps() {
     expect audience.narration(page) == scenes[at].narration
-    line = parsed.lines.first_where(each_line => each_line.number == scenes[at].line_number)
+    line = played.script.lines.first_where(each_line => each_line.number == scenes[at].line_number)
     is_listed = line is some(current) and current.actions is not [:say(_)]
     expect audience.current_line(page) == if is_listed { scenes[at].line_number } else { none }
   }
 }
 
 test "every kind of arrow has a head of its own color, at its end" {
-  svg = svg_of(examples[each(0..examples.size)].1.utf8_lossy())
+  svg = Played(examples.each_source()).svg()
   animation = Viewer(svg)
   (colors, heads) = (animation.styles("color"), animation.styles("marker-end"))
   arrows = animation.steps().flat_map(page => page.filter(shape => shape.is_a("path", "arrow")))
@@ -379,13 +363,6 @@ const dalet = "\u{5d3}"
 const sin = "\u{633}"
 const sad = "\u{635}"
 
-fn rows_at_step(source: Str, step: Int, class: Str) -> List<Shape> {
-  parsed = script.parse(source)
-  Viewer(draw_still(parsed, storyboard.play(parsed), step - 1))
-    .without_animation()
-    .filter(shape => shape.is_a("text", class))
-}
-
 test "the warning pairs Hebrew names as their rings do" {
   source = """
     new {alef} {bet} {gimel} {dalet}
@@ -393,14 +370,15 @@ test "the warning pairs Hebrew names as their rings do" {
     link {gimel} -> {dalet} -> {gimel}
     drop {alef} {bet} {gimel} {dalet}
     """
-  rows = rows_at_step(source, 14, "warning").map(row => screen.from_left(row.text))
+  rows = Played(source).rows_at_step(14, ["warning"]).map(row => screen.from_left(row.text))
   expect rows.join(" ")
     .starts_with("Abandoned rings: {alef} and {bet}; {gimel} and {dalet}. A ring")
 }
 
 test "the Script panel shows a chain of Latin and Arabic names as it's written" {
   lines: List<Text> = ["new a {sin} {sad} b", "link a -> {sin} -> {sad} -> b"]
-  expect rows_at_step(lines.join("\n"), 8, "code").map(row => screen.from_left(row.text)) == lines
+  expect Played(lines.join("\n")).rows_at_step(8, ["code"]).map(row => screen.from_left(row.text))
+    == lines
 }
 
 table Glyph     | text: Str {
@@ -469,7 +447,7 @@ test "the Script panel, captions and warnings show names of any writing in the o
   }
 
   (a, b, c, d) = (names[0], names[1], names[2], names[3])
-  parsed = script.parse("""
+  played = Played("""
     memory 6
     new {a} {b}:2 {c} {d}:2
     link {a} -> {b} -> {a} -> {c}
@@ -481,9 +459,8 @@ test "the Script panel, captions and warnings show names of any writing in the o
     new {a}{b}{c}{d}:2
     free {a}{b}{c}{d}
     """)
-  scenes = storyboard.play(parsed)
-  for at, page in Viewer(draw(parsed, scenes, 1.0)).steps() {
-    scene = scenes[at]
+  for at, page in Viewer(played.svg()).steps() {
+    scene = played.scenes[at]
     for class in ["caption", "warning"] {
       written = scene.frames.map(shown => if class == "caption" {
         shown.caption
@@ -495,14 +472,14 @@ test "the Script panel, captions and warnings show names of any writing in the o
       expect_in_written_order(rows, written.join(" "))
     }
 
-    line = parsed.lines.first_where(each_line => each_line.number == scene.line_number)
+    line = played.script.lines.first_where(each_line => each_line.number == scene.line_number)
     expect_in_written_order(audience.current_rows(page), line?.text else "")
   }
 }
 
 test "a name reads in its own direction in a box or a queue, whole or cut" (spelling: Spelling) {
   name = spelled(spelling)
-  for page in Viewer(svg_of("new {name}\ncollect\nfree {name}")).steps() {
+  for page in Viewer(Played("new {name}\ncollect\nfree {name}").svg()).steps() {
     for shape in page {
       if not shape.is_a("text", "name") or shape.classes.has("forwarding") { continue }
       letters = screen.visible(shape.text).map(c => "{c}").join("")
@@ -517,7 +494,8 @@ test "Hebrew narration that names objects is read in order from the right margin
   first = "\u{5e7}\u{5d5}\u{5d3}\u{5dd} \u{5de}\u{5e9}\u{5d7}\u{5e8}\u{5e8}\u{5d9}\u{5dd}"
   then = "\u{5d5}\u{5e8}\u{5e7} \u{5d0}\u{5d7}\u{5e8} \u{5db}\u{5da}"
   words = "{first} \u{5d0}\u{5ea} a {then} \u{5d0}\u{5ea} b."
-  [row] = rows_at_step("say {words}\nnew a b\nfree a b", 2, "narration") else panic("it wrapped")
+  [row] =
+    Played("say {words}\nnew a b\nfree a b").rows_at_step(2, ["narration"]) else panic("it wrapped")
   expect screen.from_left(row.text, row.is_right_to_left).char_list().reversed()
     == words.char_list()
   expect row.is_right_to_left and row.x == 1580
@@ -543,7 +521,7 @@ test "every row of a title or a narration runs the way that its first letter doe
   narration = opening.text + "{words.reversed().join(", ")}. ".repeat(times)
   source = "title {title}\nsay {narration}"
   for (class, sentence) in [("title", title), ("narration", narration)] {
-    rows = rows_at_step(source, 2, class)
+    rows = Played(source).rows_at_step(2, [class])
     is_from_right = screen.is_read_from_right(sentence)
     expect rows.size > 1
     expect rows.all(row => row.is_right_to_left == is_from_right)
@@ -552,8 +530,7 @@ test "every row of a title or a narration runs the way that its first letter doe
   }
 }
 
-// This is from the last build that took no notice of right-to-left writing.
-test "a script in other left-to-right writing gives the same picture as it always has" {
+test "a script in Greek, Russian, Hindi and Chinese gives its pinned picture" {
   source = """
     title Δακτύλιος 环
     say 1. Кольцо из वस्तु и 木
@@ -563,5 +540,5 @@ test "a script in other left-to-right writing gives the same picture as it alway
     drop वस्तु 木 \u{6f1}
     collect
     """
-  expect codec.hex(sha256.sha256(svg_of(source))).starts_with("4efc5bba9ec3d7c5")
+  expect_pinned(source, "4efc5bba9ec3d7c5")
 }
