@@ -7,13 +7,22 @@ import ./picture/audience
 import ./picture/played { Played }
 import ./picture/viewer { Viewer }
 
-const ring = "title A ring\nmemory 3\nnew a b # two\nlink a -> b -> a\nsay Look.\ndrop a\nhold a\nunlink a -> b\ndrop a b\ncollect\n"
+pub const ring = "title A ring\nmemory 3\nnew a b # two\nlink a -> b -> a\nsay Look.\ndrop a\nhold a\nunlink a -> b\ndrop a b\ncollect\n"
 
-fn with_tool(scene: fn()) {
+pub fn with_tool(scene: fn()) {
   scenarios.run(main, autostart: false, files: [("ring.gc", ring), ("old.svg", "old")], scene)
 }
 
-fn refusal(exit_code: u8, message: Str) -> CommandResult {
+pub fn with_tool_in_small_memory(scene: fn()) {
+  scenarios.run(main_in_small_memory, autostart: false, scene)
+}
+
+// The real main, with about the memory that all the steps of one pass over 40 objects take.
+fn main_in_small_memory() -> u8 {
+  tasks.isolated(limits: tasks.Limits { memory: 4000 << 10 }, () => main()) catch _ { 102 }
+}
+
+pub fn refusal(exit_code: u8, message: Str) -> CommandResult {
   CommandResult { exit_code, stderr: "collectors: {message}\n" }
 }
 
@@ -46,10 +55,10 @@ test "a lone CR ends a line, even among other line endings" with scenarios {
   })
 }
 
-table Ending | text: Str {
-  lf         | "\n"
-  cr_lf      | "\r\n"
-  cr         | "\r"
+pub table Ending | text: Str {
+  lf             | "\n"
+  cr_lf          | "\r\n"
+  cr             | "\r"
 }
 
 // An @ in a line stands for the line's index, so that each `new` has a name of its own.
@@ -131,109 +140,6 @@ test "files and options that can't be used" with scenarios {
 
     too_slow = run_command("ring.gc --speed 0")
     expect too_slow.exit_code == 2 and too_slow.stderr.contains("must be from 0.01 to 100")
-  })
-}
-
-test "--out can't overwrite a script that came by standard input" with scenarios {
-  with_tool(() => {
-    expect run_command("-o ring.gc", input: ring) == refusal(2, "--out would overwrite the script")
-    expect read_file("ring.gc") == ring
-  })
-}
-
-fn expect_kept(arguments: Str, input: Str, path: Str, contents: [u8]) {
-  write_file(path, contents)
-  refused = run_command(arguments, input: input)
-  expect refused.exit_code == 2 and refused.stdout == ""
-  expect refused.stderr.contains("would overwrite")
-  expect read_file_bytes(path) is some(kept) and kept == contents
-}
-
-test "--out can't overwrite a script that was piped in with more lines" with scenarios {
-  with_tool(() => {
-    expect_kept("-o s.gc", "new a b\ncollect\n", "s.gc", "new a b\n")
-    expect run_command("s.gc --map")
-      == CommandResult { stdout: "counting: a b\nmarking: a b\ncopying: a b\n" }
-  })
-}
-
-test "--out can't overwrite some other script" with scenarios {
-  last_week = "# Last week\r\n\r\n  title Rings\r\nnew x\r\n"
-  with_tool(() => expect_kept("--map -o old.txt", "new a\n", "old.txt", last_week))
-}
-
-test "--out replaces an old map, even if an object in it is named after a command" with scenarios {
-  with_tool(() => {
-    write_file("key.txt", "counting: new\nmarking: new\ncopying: new\n")
-    expect run_command("--map -o key.txt", input: "new a\n") == CommandResult {}
-    expect read_file("key.txt") == "counting: a\nmarking: a\ncopying: a\n"
-  })
-}
-
-// A line that has no word. A ~ stands for a byte that isn't UTF-8.
-table Preface      | text: Str           | times: Int {
-  blank            | ""                  | 1
-  spaces           | " \t\u{a0}\u{3000}" | 1
-  comment          | "  # new a"         | 1
-  latin_1_comment  | "#caf~"             | 1
-  long_comment     | "# ארוך"            | 1000
-  many_blank_lines | "\r\n"              | 3000
-}
-
-type Prefaces = List<(Preface, Ending)> where it.size <= 4
-
-table AfterWord | text: Str {
-  nothing       | ""
-  line_end      | "\rnew z\n"
-  names         | " a b\nnew z\n"
-  wide_space    | "\u{3000}a\n"
-  comment       | "#now\n"
-  nonsense      | "\t~ -> :\n<svg>"
-}
-
-// The first ten are the commands in README.md.
-const first_words = "new link unlink drop free hold collect say title memory New news ne new: collect~ counting: <svg ~"
-
-test "whatever is played, --out refuses a file just when its first word is a command" (
-  has_byte_order_mark: Bool,
-  prefaces: Prefaces,
-  is_indented: Bool,
-  after: AfterWord,
-) with scenarios {
-  var start = if has_byte_order_mark { "\u{feff}" } else { "" }
-  for (line, ending) in prefaces { start += line.text.repeat(line.times) + ending.text }
-  if is_indented { start += " \t" }
-
-  with_tool(() => {
-    for at, word in first_words.words().list() {
-      contents = "{start}{word}{after.text}".bytes.replace("~", [u8(0xe9)])
-      if at < 10 {
-        expect_kept("--map -o target", "new a", "target", contents)
-      } else {
-        expect_replaced(contents)
-      }
-    }
-
-    expect_replaced(start.bytes.replace("~", [u8(0xe9)]))
-  })
-}
-
-fn expect_replaced(contents: [u8]) {
-  write_file("target", contents)
-  expect run_command("--map -o target", input: "new a") == CommandResult {}
-  expect read_file("target") == "counting: a\nmarking: a\ncopying: a\n"
-}
-
-test "--out can't overwrite the script, even if it doesn't begin with a command" with scenarios {
-  source = each("# To do\n", "nwe a\n")
-  with_tool(() => expect_kept("-o draft.gc", source, "draft.gc", source))
-}
-
-test "an empty file isn't mistaken for an empty script" with scenarios {
-  with_tool(() => {
-    write_file("new.svg", "")
-    expect run_command("-o new.svg") == CommandResult {}
-    expect read_file("new.svg") == run_command("").stdout
   })
 }
 
@@ -350,143 +256,6 @@ test "the meter's bar counts slots, and its garbage kept counts objects" with sc
   })
 }
 
-fn expect_map(source: Str, rows: [Str]) {
-  with_tool(() => {
-    expect run_command("--map", input: source) == CommandResult { stdout: rows.join("\n") + "\n" }
-  })
-}
-
-test "--map: counting and marking stop among holes, and copying goes on" with scenarios {
-  expect_map("memory 6\nnew a:2 b c:2 d\ndrop a c\nnew big:3\ndrop b\ncollect\n", [
-    "counting: . . b . . d (out of memory at line 4)",
-    "marking: . . b . . d (out of memory at line 4)",
-    "copying: d big big big . .",
-  ])
-}
-
-test "--map: each object takes the first run that fits" with scenarios {
-  expect_map("memory 10\nnew a b c:2 d:2 e:1\ndrop a c d\ncollect\nnew g:3 h i:2\n", [
-    "counting: h b g g g . e i i .",
-    "marking: h b g g g . e i i .",
-    "copying: b e g g g h i i . .",
-  ])
-}
-
-test "--map: marking collects while copying has no need to" with scenarios {
-  expect_map("memory 6\nnew a b:2 c:2\ndrop a\ncollect\ndrop c\nnew d:2\n", [
-    "counting: . b b d d .",
-    "marking: . b b d d .",
-    "copying: b b c c d d",
-  ])
-}
-
-test "--map: only marking runs out of memory" with scenarios {
-  expect_map("memory 5\nnew a:2\ndrop a\nnew b\nnew c:3\nlink c -> b\ndrop b\n", [
-    "counting: b c c c .",
-    "marking: . . b . . (out of memory at line 5)",
-    "copying: b c c c .",
-  ])
-}
-
-test "--map: with no memory line, there are slots for all the sizes" with scenarios {
-  expect_map(
-    "new p:2 leaf:3 q mid top:2\nlink p -> q -> p\nlink top -> mid -> leaf -> top\ndrop p q leaf mid\ncollect\n",
-    [
-      "counting: p p leaf leaf leaf q mid top top",
-      "marking: . . leaf leaf leaf . mid top top",
-      "copying: top top mid leaf leaf leaf . . .",
-    ],
-  )
-}
-
-test "--map has whole names, and a dot for what was only just freed" with scenarios {
-  name = "a_name_too_long_for_any_box"
-  expect_map("new a:2 {name}\ndrop a", [
-    "counting: . . {name}",
-    "marking: a a {name}",
-    "copying: a a {name}",
-  ])
-}
-
-test "the map and the error messages add nothing to a right-to-left name" with scenarios {
-  names = "\u{5d0} \u{633}1"
-  with_tool(() => {
-    expect run_command("--map", input: "new {names}").stdout
-      == "counting: {names}\nmarking: {names}\ncopying: {names}\n"
-    expect run_command("", input: "new {names}\nunlink \u{5d0} -> \u{633}1")
-      == refusal(1, "line 2: \u{5d0} has no link to \u{633}1")
-  })
-}
-
-// The real main, with about the memory that a map of one pass over 40 objects took when it kept
-// every step.
-fn main_in_small_memory() -> u8 {
-  tasks.isolated(limits: tasks.Limits { memory: 4000 << 10 }, () => main()) catch _ { 102 }
-}
-
-fn numbered_names(count: Int) -> Text { List.filled_by(count, at => "o{at}").join(" ") }
-
-test "a map of ten passes fits in the memory that one does" with scenarios {
-  names = numbered_names(40)
-  source = "memory 40\nnew {names}\n" + "collect\n".repeat(each(1, 10))
-  scenarios.run(main_in_small_memory, autostart: false, () => {
-    expect run_command("--map", input: source)
-      == CommandResult { stdout: "counting: {names}\nmarking: {names}\ncopying: {names}\n" }
-  })
-}
-
-// Each leaves the same objects reachable. An @ stands for the round's number.
-table Round   | lines: Str {
-  collect     | "collect\n"
-  fill_memory | "new big@:8\ndrop big@\n"
-  cascade     | "new a@ b@ c@\nlink a@ -> b@ -> c@\ndrop c@ b@ a@\n"
-  leak        | "new ring@\nlink ring@ -> ring@\ndrop ring@\n"
-  by_hand     | "new a@:2 b@\nfree b@ a@\n"
-  relink      | "link o0 -> o1 -> o2\nunlink o0 -> o1 -> o2\n"
-  speak       | "say One.\nsay Two.\nsay Three.\n"
-}
-
-type Rounds = List<Round> where 1 <= it.size <= 4
-
-test "a map of any long exercise fits in the memory that one pass does" (rounds: Rounds)
-    with scenarios {
-  var source = "memory 40\nnew {numbered_names(32)}\n"
-  for at in 0..60 {
-    source += rounds[at % rounds.size].lines.replace("@", "{at}")
-  }
-
-  scenarios.run(main_in_small_memory, autostart: false, () => {
-    printed = run_command("--map", input: source)
-    expect printed.exit_code == 0 and printed.stdout.count(" o31") == 3
-  })
-}
-
-test "--map of ten passes over 300 objects" with scenarios {
-  names = numbered_names(298) + " \u{5d0} \u{5d1}"
-  rest = names.trim_prefix("o0 o1 o2 ")
-  expect_map("memory 300\nnew {names}\ndrop o0 o2\n" + "collect\n".repeat(10), [
-    "counting: . o1 . {rest}",
-    "marking: . o1 . {rest}",
-    "copying: o1 {rest} . .",
-  ])
-}
-
-test "--map of an empty script has its one free slot" with scenarios {
-  expect_map("", ["counting: .", "marking: .", "copying: ."])
-}
-
-test "--map obeys -o, and can't be used with --step" with scenarios {
-  with_tool(() => {
-    expect run_command("ring.gc --map -o key.txt") == CommandResult {}
-    expect read_file("key.txt") == "counting: . . .\nmarking: . . .\ncopying: . . .\n"
-    expect run_command("ring.gc --map -o ring.gc") == refusal(2, "--out would overwrite the script")
-
-    both = run_command("ring.gc --map --step 1 -o old.svg")
-    expect both.exit_code == 2 and both.stderr.contains("--map can't be used with --step")
-    expect both.stdout == "" and read_file("old.svg") == "old"
-  })
-}
-
 test "an object that can't fit, or whose size is over 8, is refused" with scenarios {
   with_tool(() => {
     expect run_command("--map", input: "memory 6\nnew a:2 b:2\nlink a -> b\ndrop b\nnew c:3\n")
@@ -497,37 +266,6 @@ test "an object that can't fit, or whose size is over 8, is refused" with scenar
     expect run_command("--map", input: "memory 20\nnew a:8\nnew b:9\n")
       == refusal(1, "line 3: expected a name and a size from 1 to 8 in 'b:9', as in: new big:3")
   })
-}
-
-test "--map: new objects take the slots that were freed by hand" with scenarios {
-  expect_map("memory 6\nnew a:2 b c:2\nfree a\nnew d e f\nfree c\n", [
-    "counting: d e b . . f",
-    "marking: d e b . . f",
-    "copying: d e b . . f",
-  ])
-}
-
-test "--map: freeing a list's head leaks the rest, except under counting" with scenarios {
-  expect_map("new head mid:2 tail\nlink head -> mid -> tail\ndrop mid tail\nfree head\n", [
-    "counting: . . . .",
-    "marking: . mid mid tail",
-    "copying: . mid mid tail",
-  ])
-}
-
-test "--map: a shared object outlives the first free, and a pass" with scenarios {
-  expect_map(
-    "memory 5\nnew a b c:2\nlink a -> c\nlink b -> c\ndrop c\nfree a\ncollect\nnew d\nfree b\n",
-    ["counting: d . . . .", "marking: d . c c .", "copying: . c c d ."],
-  )
-}
-
-test "--map: a free leaves a stopped method as it is" with scenarios {
-  expect_map("memory 6\nnew a:2 b c:2 d\nfree a c\nnew big:3\nfree b\n", [
-    "counting: . . b . . d (out of memory at line 4)",
-    "marking: . . b . . d (out of memory at line 4)",
-    "copying: . d big big big .",
-  ])
 }
 
 test "a second free, an unknown name and an object that's still in use are refused" with scenarios {
@@ -574,10 +312,6 @@ test "a just-freed name is cut to 11 columns" with scenarios {
 
 test "the help lists free" with scenarios {
   with_tool(() => { expect run_command("--help").stdout.contains("free a,") })
-}
-
-test "whatever fails, the picture is the old one or the new one" with scenarios {
-  with_tool(() => check_all_or_nothing("ring.gc -o old.svg"))
 }
 
 test "a damaged script is drawn or refused" (position: u16, new_byte: u8?) {
