@@ -2,7 +2,8 @@
 import server/scenarios {
   CommandResult, check_all_or_nothing, read_file, read_file_bytes, run_command, write_file,
 }
-import ../main { Ending, refusal, ring, with_tool }
+import ../main { refusal, ring, with_tool }
+import ./scripts { Ending }
 
 fn expect_kept(arguments: Str, input: Str, path: Str, contents: [u8]) {
   write_file(path, contents)
@@ -16,6 +17,13 @@ fn expect_replaced(contents: [u8]) {
   write_file("target", contents)
   expect run_command("--map -o target", input: "new a") == CommandResult {}
   expect read_file("target") == "counting: a\nmarking: a\ncopying: a\n"
+}
+
+test "--out can't overwrite the script by another spelling of its name" with scenarios {
+  with_tool(() => {
+    expect run_command("ring.gc -o ./ring.gc") == refusal(2, "--out would overwrite the script")
+    expect read_file("ring.gc") == ring
+  })
 }
 
 test "--out can't overwrite a script that came by standard input" with scenarios {
