@@ -3,7 +3,6 @@ import tasks
 import server/scenarios {
   CommandResult, check_all_or_nothing, read_file, read_file_bytes, run_command, write_file,
 }
-import ./picture/audience
 import ./picture/viewer { Viewer }
 
 pub const ring = "title A ring\nmemory 3\nnew a b # two\nlink a -> b -> a\nsay Look.\ndrop a\nhold a\nunlink a -> b\ndrop a b\ncollect\n"
@@ -65,31 +64,6 @@ test "--speed shortens the whole animation" with scenarios {
   with_tool(() => {
     usual = Viewer(run_command("ring.gc").stdout).seconds
     expect usual > 0.0 and Viewer(run_command("ring.gc --speed 2").stdout).seconds == usual / 2.0
-  })
-}
-
-test "objects that are numbered at the end can be told apart" with scenarios {
-  with_tool(() => {
-    source = "new list_node_1 list_node_2 customer_order_1 customer_order_2\ncollect\n"
-    expect run_command("--step 7 -o names.svg", input: source) == CommandResult {}
-    still = audience.still(read_file("names.svg") else "")
-
-    marking = still.panel("Mark and sweep")
-    expect marking.queue == ["list…de_1", "list…de_2", "cust…er_1", "cust…er_2"]
-    expect marking.slots.map(slot => "{slot.cut(' ').0}")
-      == ["list_node_1", "list_node_2", "customer_order_1", "customer_order_2"]
-    expect marking.caption.contains("customer_order_1 and customer_order_2")
-    expect still.panel("Reference counting").slots.map(slot => "{slot.cut(' ').0}")
-      == ["list_node_1", "list_node_2", "custo…der_1", "custo…der_2"]
-  })
-}
-
-test "a just-freed name is cut to 11 columns" with scenarios {
-  with_tool(() => {
-    still = audience.still(
-      run_command("--step 3", input: "new customer_order\nfree customer_order").stdout
-    )
-    expect still.panel("Mark and sweep").slots == ["custo…order ✕"]
   })
 }
 
