@@ -1,8 +1,6 @@
 // Runs the real main on a simulated machine. The tests in command/ do so through these helpers.
 import tasks
-import server/scenarios {
-  CommandResult, check_all_or_nothing, read_file, read_file_bytes, run_command, write_file,
-}
+import server/scenarios { CommandResult, read_file, run_command, write_file }
 import ./picture/viewer { Viewer }
 
 pub const ring = "title A ring\nmemory 3\nnew a b # two\nlink a -> b -> a\nsay Look.\ndrop a\nhold a\nunlink a -> b\ndrop a b\ncollect\n"
@@ -57,6 +55,13 @@ test "--step draws one scene, with no animation" with scenarios {
     expect run_command("--step 6", input: source)
       == refusal(2, "--step is past the last step, which is 5")
     expect run_command("--step 0", input: source).exit_code == 2
+  })
+}
+
+test "--step counts the steps of a pass that a full memory starts" with scenarios {
+  with_tool(() => {
+    expect run_command("--step 13", input: "memory 2\nnew a b\ndrop a\nnew c\n")
+      == refusal(2, "--step is past the last step, which is 12")
   })
 }
 

@@ -17,6 +17,9 @@ test "--map obeys -o, and can't be used with --step" with scenarios {
     both = run_command("ring.gc --map --step 1 -o old.svg")
     expect both.exit_code == 2 and both.stderr.contains("--map can't be used with --step")
     expect both.stdout == "" and read_file("old.svg") == "old"
+
+    piped = run_command("--map --step 1", input: "new a\n")
+    expect piped.exit_code == 2 and piped.stdout == "" and piped.stderr == both.stderr
   })
 }
 
@@ -30,6 +33,15 @@ test "--map has whole names, and a dot for what was only just freed" with scenar
     "counting: . . {name}",
     "marking: a a {name}",
     "copying: a a {name}",
+  ])
+}
+
+test "--map of a script with a byte-order mark, two spellings of a name and leading zeros"
+    with scenarios {
+  expect_map("\u{feff}new cafe\u{301}:02 b#two\nsay C# too\ndrop caf\u{e9}\nmemory 004\n", [
+    "counting: . . b .",
+    "marking: caf\u{e9} caf\u{e9} b .",
+    "copying: caf\u{e9} caf\u{e9} b .",
   ])
 }
 
@@ -59,6 +71,14 @@ test "--map: each object takes the first run that fits" with scenarios {
     "counting: h b g g g . e i i .",
     "marking: h b g g g . e i i .",
     "copying: b e g g g h i i . .",
+  ])
+}
+
+test "--map: an object that's held again outlives the one that led to it" with scenarios {
+  expect_map("new a b c\nlink a -> b -> c\ndrop b c\nhold c\nunlink a -> b\ncollect\n", [
+    "counting: a . c",
+    "marking: a . c",
+    "copying: a c .",
   ])
 }
 
@@ -107,6 +127,21 @@ test "--map: a shared object outlives the first free, and a pass" with scenarios
     "memory 5\nnew a b c:2\nlink a -> c\nlink b -> c\ndrop c\nfree a\ncollect\nnew d\nfree b\n",
     ["counting: d . . . .", "marking: d . c c .", "copying: . c c d ."],
   )
+}
+
+test "--map: a free breaks a ring that garbage links to" with scenarios {
+  expect_map("memory 4\nnew a b g\nlink a -> b -> a\nlink g -> g -> a\ndrop b g\nfree a\nnew c\n", [
+    "counting: c . g .", "marking: c b g .", "copying: c b g .",
+  ])
+}
+
+test "--map: counting stops partway through a line, and keeps what a later free frees"
+    with scenarios {
+  expect_map("memory 3\nnew a b\nlink a -> b -> a\ndrop a b\nnew c d\nfree c\n", [
+    "counting: a b c (out of memory at line 5)",
+    "marking: d . .",
+    "copying: . d .",
+  ])
 }
 
 test "--map: a free leaves a stopped method as it is" with scenarios {

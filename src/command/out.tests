@@ -1,4 +1,5 @@
 // Which files --out replaces, and which it refuses.
+import file_details
 import server/scenarios {
   CommandResult, check_all_or_nothing, read_file, read_file_bytes, run_command, write_file,
 }
@@ -38,6 +39,14 @@ test "--out can't overwrite the script, even if it doesn't begin with a command"
   with_tool(() => expect_kept("-o draft.gc", source, "draft.gc", source))
 }
 
+test "--out is refused before the script's own mistake is found" with scenarios {
+  with_tool(() => {
+    write_file("draft.gc", "nwe a\n")
+    expect run_command("draft.gc -o draft.gc") == refusal(2, "--out would overwrite the script")
+    expect read_file("draft.gc") == "nwe a\n"
+  })
+}
+
 test "--out can't overwrite a script that was piped in with more lines" with scenarios {
   with_tool(() => {
     expect_kept("-o s.gc", "new a b\ncollect\n", "s.gc", "new a b\n")
@@ -49,6 +58,14 @@ test "--out can't overwrite a script that was piped in with more lines" with sce
 test "--out can't overwrite some other script" with scenarios {
   last_week = "# Last week\r\n\r\n  title Rings\r\nnew x\r\n"
   with_tool(() => expect_kept("--map -o old.txt", "new a\n", "old.txt", last_week))
+}
+
+test "--out refuses a file that it can't read, though it could replace it" with scenarios {
+  with_tool(() => {
+    file_details.chmod("old.svg", 0o200)
+    expect run_command("ring.gc -o old.svg") == refusal(2, "\"old.svg\": access is denied")
+    expect read_file("old.svg") == "old"
+  })
 }
 
 test "--out replaces an old map, even if an object in it is named after a command" with scenarios {

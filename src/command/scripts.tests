@@ -69,6 +69,14 @@ test "a second free, an unknown name and an object that's still in use are refus
   })
 }
 
+test "objects are freed from left to right, so one that a later name leads to is refused"
+    with scenarios {
+  with_tool(() => {
+    expect run_command("--map", input: "new a b\nlink a -> b\nfree b a\n")
+      == refusal(1, "line 3: b is still reachable by a link from a, so it can't be freed")
+  })
+}
+
 test "a lone CR ends a line, even among other line endings" with scenarios {
   with_tool(() => {
     write_file("pair.gc", "# A pair\rnew a b\rlink a -> b\r")
