@@ -2,7 +2,7 @@
 import ./memory { Object, ObjectSize }
 
 pub data Frame {
-  cells: List<Cell>,  // The slots of every area, one area after another.
+  cells: List<Cell>,  // What each slot shows. Slots are numbered on from one area to the next.
   roots: List<Size>,
   caption: Text,
   totals: Totals,
@@ -80,10 +80,6 @@ pub fn Frame.longest_free_run(self) -> Int {
   longest
 }
 
-pub fn Frame.occupants(self) -> List<Occupant> {
-  @cells.filter_map(cell => if cell is :object(occupant) { occupant } else { none })
-}
-
 pub fn Frame.occupant(self, slot: Size) -> edit Occupant {
   match edit @cells[slot] {
     :object(occupant) => occupant
@@ -91,17 +87,17 @@ pub fn Frame.occupant(self, slot: Size) -> edit Occupant {
   }
 }
 
-// The name of the object that a reference to this cell means.
-pub fn Frame.name_at(self, cell: Size) -> Str {
-  if @cells[cell] is :forwarding(name, _) { name } else { @occupant(cell).name }
+// The name of the object that a reference to this slot means.
+pub fn Frame.name_at(self, slot: Size) -> Str {
+  if @cells[slot] is :forwarding(name, _) { name } else { @occupant(slot).name }
 }
 
-// How many slots are covered by what starts at this cell.
-pub fn Frame.size_at(self, cell: Size) -> ObjectSize {
-  match @cells[cell] {
+// How many slots are covered by what starts at this slot.
+pub fn Frame.size_at(self, slot: Size) -> ObjectSize {
+  match @cells[slot] {
     :just_freed(_, size) => size
     :forwarding(_, to) => @occupant(to).size
-    else => @occupant(cell).size
+    else => @occupant(slot).size
   }
 }
 

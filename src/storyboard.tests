@@ -1,5 +1,6 @@
 // The proofs are about the collectors. These tests check the same rules in what the audience is
 // shown, against a model that shares no code with the program.
+import ./frame { occupants }
 import ./memory_map
 import ./model { Freeing, Model, Sizing, SmallMemory, Style }
 import ./replay { Kind, Replay, State }
@@ -38,7 +39,7 @@ test "the closing scene counts objects, and not their slots" {
 test "the others go on when counting runs out of memory" {
   scenes = play(script.parse("memory 1\nnew a\nlink a -> a\ndrop a\nnew b"))
   last = scenes[scenes.size - 1]
-  expect last.frames.map(shown => "{shown.occupants()[0].name}") == ["a", "b", "b"]
+  expect last.frames.map(shown => "{occupants(shown)[0].name}") == ["a", "b", "b"]
   expect last.frame(:counting).caption.starts_with("Out of memory!")
 }
 
@@ -48,15 +49,15 @@ test "the others go on when marking runs out of memory, in the step after its pa
   expect scenes[stop - 1].frame(:marking).caption.starts_with("The sweep is over")
   expect scenes[stop].line_number == 5 and not scenes[stop].is_routine
   expect scenes[stop..].all(scene => scene.frame(:marking) == scenes[stop].frame(:marking))
-  expect scenes[scenes.size - 1].frames.map(shown => shown.occupants().size) == [2, 1, 2]
+  expect scenes[scenes.size - 1].frames.map(shown => occupants(shown).size) == [2, 1, 2]
 }
 
 test "a refusal names its line" {
   expect play(script.parse("new a\n\ndrop b")) fails Mistake { line_number: 3, .. }
 }
 
-fn name_at(shown: Frame, cell: Size) -> Text {
-  match shown.cells[cell] {
+fn name_at(shown: Frame, slot: Size) -> Text {
+  match shown.cells[slot] {
     :object(occupant) => occupant.name
     :forwarding(_, to) => shown.occupant(to).name
     :free | :just_freed(_, _) | :continued => panic("an arrow points at no object's first slot")
@@ -65,20 +66,20 @@ fn name_at(shown: Frame, cell: Size) -> Text {
 
 // What someone would find by following the frame's arrows.
 fn read_back(shown: Frame) -> Model {
-  var seen = Model { roots: Set.of(shown.roots.map(cell => name_at(shown, cell))) }
-  for occupant in shown.occupants() {
-    for cell in occupant.links { seen.links.add((occupant.name, name_at(shown, cell))) }
+  var seen = Model { roots: Set.of(shown.roots.map(slot => name_at(shown, slot))) }
+  for occupant in occupants(shown) {
+    for slot in occupant.links { seen.links.add((occupant.name, name_at(shown, slot))) }
   }
 
   seen
 }
 
 fn names_in(shown: Frame) -> Set<Text> {
-  Set.of(shown.occupants().map(occupant => "{occupant.name}"))
+  Set.of(occupants(shown).map(occupant => "{occupant.name}"))
 }
 
 fn check_counts(shown: Frame) {
-  references = shown.roots + shown.occupants().flat_map(occupant => occupant.links)
+  references = shown.roots + occupants(shown).flat_map(occupant => occupant.links)
   for slot, cell in shown.cells {
     if cell is :object(occupant) { expect occupant.count == references.count(to => to == slot) }
   }
@@ -93,8 +94,7 @@ fn objects_named(words: Str) -> List<Text> {
 fn check_leaks(shown: Frame, expected: Model) {
   leaked = expected.leaked()
   expect names_in(shown).has_all(leaked)
-  expect shown.occupants()
-    .all(occupant => (occupant.status is :leaked) == leaked.has(occupant.name))
+  expect occupants(shown).all(occupant => (occupant.status is :leaked) == leaked.has(occupant.name))
 
   rings = expected.abandoned_rings()
   expect (shown.warning is none) == rings.is_empty()
@@ -164,7 +164,7 @@ test "every scene of a random script keeps the rules" (seed: u32, size: SmallMem
         )
       expect read_back(shown).live_part() == expected.live_part()
       expect read_back(shown).links == expected.links_among(names_in(shown))
-      expect shown.occupants().all(occupant => occupant.is_reachable == live.has(occupant.name))
+      expect occupants(shown).all(occupant => occupant.is_reachable == live.has(occupant.name))
       if method is :counting {
         check_counts(shown)
         check_leaks(shown, expected)
@@ -192,7 +192,7 @@ fn state_of(shown: Frame) -> State {
   State {
     cells,
     area_titles: shown.area_titles,
-    queue: shown.queue.map(cell => "{shown.occupant(cell).name}"),
+    queue: shown.queue.map(slot => "{shown.occupant(slot).name}"),
     finished: names_with(shown, :kept),
     focus: shown.focus,
     freed: shown.totals.freed,
@@ -203,7 +203,7 @@ fn state_of(shown: Frame) -> State {
 }
 
 fn names_with(shown: Frame, status: frame.Status) -> Set<Text> {
-  chosen = shown.occupants().filter(occupant => occupant.status == status)
+  chosen = occupants(shown).filter(occupant => occupant.status == status)
   Set.of(chosen.map(occupant => "{occupant.name}"))
 }
 

@@ -21,7 +21,7 @@ fn TracingLane.copying_pass(edit self, reachable: Set<Text>, reason: Str) -> Lis
 
   outcome = "The pass moved {moved.with_noun("object", "objects")}, and freed {left_behind.size} without a visit."
   var closing = @at_rest(reachable, "The whole old area is freed at once. {outcome}")
-  for (cell, remains) in left_behind { closing.cells[cell] = remains }
+  for (slot, remains) in left_behind { closing.cells[slot] = remains }
   frames.push(closing)
   frames
 }
@@ -54,10 +54,10 @@ fn TracingLane.show_copying(
 
     moved = Object { ..original, links: @partly_redirected(original.links, redirected) }
 
-    cell = @fresh_start() + pass.moves.destination(at)
-    shown.cells[@area_start + origin] = :forwarding(original.name, cell)
-    frame.place(edit shown.cells, cell, moved, reachable)
-    if at < head { shown.occupant(cell).status = :kept } else { shown.enqueue(cell) }
+    slot = @fresh_start() + pass.moves.destination(at)
+    shown.cells[@area_start + origin] = :forwarding(original.name, slot)
+    frame.place(edit shown.cells, slot, moved, reachable)
+    if at < head { shown.occupant(slot).status = :kept } else { shown.enqueue(slot) }
   }
 
   shown.focus = match step {
@@ -92,10 +92,10 @@ fn TracingLane.copying_caption(self, step: copying.Step, pass: copying.Pass, rea
 fn TracingLane.redirect_caption(self, redirect: copying.Redirect) -> Text {
   object = @memory.object(redirect.from)
   name = object.name
-  cell = @fresh_start() + redirect.to
+  slot = @fresh_start() + redirect.to
   if redirect.is_first {
-    "{name}, so {name} moves to {naming.span(cell, object.size)} and joins the queue. It leaves a forwarding address."
+    "{name}, so {name} moves to {naming.span(slot, object.size)} and joins the queue. It leaves a forwarding address."
   } else {
-    "{name}, which has moved already. The arrow follows its forwarding address to slot {cell}."
+    "{name}, which has moved already. The arrow follows its forwarding address to slot {slot}."
   }
 }

@@ -16,7 +16,7 @@ pub type Tracer = marking | copying
 pub type TracingLane {
   tracer: Tracer,
   memory: Memory,
-  area_start: Size = 0,  // The first cell of the area in use. Only copying changes it.
+  area_start: Size = 0,  // The first slot of the area in use. Only copying changes it.
   totals: Totals = Totals {},
   has_stopped: Bool = false,
 }

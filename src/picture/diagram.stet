@@ -28,10 +28,10 @@ data Point { x: Int, y: Int }
 pub fn height(area_size: Size) -> Int { label_height + area_size * slot_pitch }
 
 // The middle of the slot's left edge.
-fn Diagram.anchor(self, cell: Size) -> Point {
+fn Diagram.anchor(self, slot: Size) -> Point {
   Point {
-    x: @area_lefts[cell / @area_size],
-    y: @top + label_height + cell % @area_size * slot_pitch + slot_height / 2,
+    x: @area_lefts[slot / @area_size],
+    y: @top + label_height + slot % @area_size * slot_pitch + slot_height / 2,
   }
 }
 
@@ -43,11 +43,11 @@ pub fn Diagram.backdrop(self) -> Html {
     <rect class='rail' x='{@rail_x - 4}' y='{@top + label_height}' width='8' height='{rail_height}' rx='4'/>
 
     """
-  for cell in 0..@area_size * @area_lefts.size {
-    at = @anchor(cell)
+  for slot in 0..@area_size * @area_lefts.size {
+    at = @anchor(slot)
     drawing.add("""
       <rect class='slot' x='{at.x}' y='{at.y - slot_height / 2}' width='{slot_width}' height='{slot_height}' rx='7'/>
-      <text class='address' x='{at.x + box_left / 2}' y='{at.y + 4}'>{cell}</text>
+      <text class='address' x='{at.x + box_left / 2}' y='{at.y + 4}'>{slot}</text>
 
       """)
   }
@@ -63,27 +63,27 @@ pub fn Diagram.sprites(self, frame: Frame) -> List<Sprite> {
   }
 
   // Boxes and arrows are keyed by names and not slots, so they glide when an object moves.
-  for cell, content in frame.cells {
-    at = @anchor(cell)
-    match content {
+  for slot, cell in frame.cells {
+    at = @anchor(slot)
+    match cell {
       :free | :continued => {}
       :just_freed(name, size) =>
-        sprites.push(@drawing("remains {cell}", :back, at, box("freed", name, "✕", size)))
+        sprites.push(@drawing("remains {slot}", :back, at, box("freed", name, "✕", size)))
       :forwarding(name, to) => {
-        stub = box("forwarding", "→ slot {to}", none, frame.size_at(cell))
-        sprites.push(@drawing("remains {cell}", :back, at, stub))
-        sprites.push(@arrow("forwarding {name}", "forwarding", @across(cell, to, -port_offset)))
+        stub = box("forwarding", "→ slot {to}", none, frame.size_at(slot))
+        sprites.push(@drawing("remains {slot}", :back, at, stub))
+        sprites.push(@arrow("forwarding {name}", "forwarding", @across(slot, to, -port_offset)))
       }
       :object(occupant) => {
         sprites.push(@drawing("box {occupant.name}", :boxes, at, object_box(occupant)))
-        for target in occupant.links { sprites.push(@link_arrow(frame, cell, target)) }
+        for target in occupant.links { sprites.push(@link_arrow(frame, slot, target)) }
       }
     }
   }
 
   for root in frame.roots { sprites.push(@root_arrow(frame, root)) }
-  if frame.focus is some(cell) {
-    sprites.push(@drawing("focus", :front, @anchor(cell), focus_outline(frame.size_at(cell))))
+  if frame.focus is some(slot) {
+    sprites.push(@drawing("focus", :front, @anchor(slot), focus_outline(frame.size_at(slot))))
   }
 
   sprites
@@ -145,10 +145,10 @@ fn Diagram.arrow(self, key: Str, class: Str, curve: [Point]) -> Sprite {
   }
 }
 
-fn Diagram.root_arrow(self, frame: Frame, cell: Size) -> Sprite {
-  at = @anchor(cell)
+fn Diagram.root_arrow(self, frame: Frame, slot: Size) -> Sprite {
+  at = @anchor(slot)
   end = Point { x: if at.x > @rail_x { at.x } else { at.x + slot_width }, y: at.y }
-  @arrow("root {frame.name_at(cell)}", "root", s_curve(Point { x: @rail_x, y: at.y }, end))
+  @arrow("root {frame.name_at(slot)}", "root", s_curve(Point { x: @rail_x, y: at.y }, end))
 }
 
 fn Diagram.link_arrow(self, frame: Frame, from: Size, to: Size) -> Sprite {

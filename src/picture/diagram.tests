@@ -1,4 +1,5 @@
 import ../examples
+import ../frame { occupants }
 import ./played { Played }
 
 fn is_on_edge(box: Sprite, x: Int, y: Int) -> Bool {
@@ -49,6 +50,6 @@ test "while objects move, each reference has an arrow that stays on its boxes" {
       arrows += 1
     }
 
-    expect arrows == shown.roots.size + shown.occupants().sum(occupant => occupant.links.size)
+    expect arrows == shown.roots.size + occupants(shown).sum(occupant => occupant.links.size)
   }
 }

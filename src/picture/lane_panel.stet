@@ -96,7 +96,7 @@ fn LanePanel.sprite(self, key: Str, indent: Int, y: Int, drawing: Html) -> Sprit
 // If the queue doesn't fit, its last chip says how many more there are.
 fn LanePanel.queue(self, frame: Frame) -> List<Sprite> {
   room = @inner_width() / chip_pitch
-  var labels = frame.queue.map(cell => "{frame.name_at(cell)}")
+  var labels = frame.queue.map(slot => "{frame.name_at(slot)}")
   if labels.size > room {
     labels.truncate(room - 1)
     labels.push("+{frame.queue.size - labels.size}")

@@ -1,6 +1,6 @@
 // Each panel of the finished picture shows all of its method's frame, and no more.
 import ../examples
-import ../frame { Frame, Occupant }
+import ../frame { Frame, Occupant, occupants }
 import ../model { Freeing, Sizing, SmallMemory, Style }
 import ../storyboard { Method }
 import ./audience { Panel }
@@ -71,15 +71,15 @@ table expected_labels(method: Method) -> (Str, Str) {
 
 fn expected_panel(method: Method, shown: Frame, area_size: Size, has_sizes: Bool) -> Panel {
   queue_room = if method is :copying { 8 } else { 5 }
-  var queue = shown.queue.map(cell => "{shown.occupant(cell).name}")
+  var queue = shown.queue.map(slot => "{shown.occupant(slot).name}")
   if queue.size > queue_room {
     queue = queue[..queue_room - 1] + ["+{queue.size - queue_room + 1}"]
   }
 
   size = shown.cells.size
-  used = shown.occupants().sum(occupant => occupant.size)
+  used = occupants(shown).sum(occupant => occupant.size)
     + shown.cells.sum(cell => if cell is :forwarding(_, to) { shown.occupant(to).size } else { 0 })
-  garbage = shown.occupants().filter(occupant => not occupant.is_reachable)
+  garbage = occupants(shown).filter(occupant => not occupant.is_reachable)
   slots = expected_slots(shown)
 
   // The meter calls just as many slots kept by mistake as the boxes do.
@@ -104,8 +104,8 @@ fn expected_panel(method: Method, shown: Frame, area_size: Size, has_sizes: Bool
     slots,
     arrows: expected_arrows(shown, area_size),
     area_titles: shown.area_titles,
-    focus: if shown.focus is some(cell) {
-      List.filled_by(expected_size(shown, cell), at => cell + at)
+    focus: if shown.focus is some(first) {
+      List.filled_by(expected_size(shown, first), at => first + at)
     } else {
       []
     },
