@@ -14,14 +14,23 @@ pub data Frame {
   has_stopped: Bool = false,  // It ran out of memory, and plays no more of the script.
 }
 
-// What takes several slots is in the cell of its first. An object's or a forwarding address's other
-// cells are `continued`, and a just-freed object's are `free`.
+// Whatever covers several slots is in the cell of its first, along with its size, and its other
+// cells are `continued`.
 pub type Cell =
   | free
   | just_freed(name: Text, size: ObjectSize)
   | object(Occupant)
-  | forwarding(name: Text, to: Size)
-  | continued
+  | forwarding(name: Text, size: ObjectSize, to: Size)
+  | continued(first: Size)
+
+// How many slots are covered by what starts in this cell.
+pub fn Cell.size(self) -> ObjectSize {
+  match self {
+    :object(occupant) => occupant.size
+    :just_freed(_, size) | :forwarding(_, size, _) => size
+    :free | :continued(_) => panic("nothing starts in this cell")
+  }
+}
 
 pub data Occupant {
   name: Text,
@@ -41,12 +50,19 @@ pub data Totals { freed: Int = 0, moved: Int = 0 }
 // garbage.
 pub data Usage { used: Int, free: Int, garbage: Int, leaked: Int }
 
+// The first cell of whatever covers this one.
+pub fn Frame.start_of(self, cell: Cell) -> read Cell {
+  if cell is :continued(first) { @cells[first] } else { cell }
+}
+
+fn Frame.is_free(self, cell: Cell) -> Bool { @start_of(cell) is :free | :just_freed(_, _) }
+
 pub fn Frame.usage(self) -> Usage {
   claim result.used + result.free == @cells.size
 
   Usage {
-    used: @cells.count(cell => cell is :object(_) | :forwarding(_, _) | :continued),
-    free: @cells.count(cell => cell is :free | :just_freed(_, _)),
+    used: @cells.count(cell => not @is_free(cell)),
+    free: @cells.count(cell => @is_free(cell)),
     garbage: @slots_where(occupant => not occupant.is_reachable),
     leaked: @slots_where(occupant => occupant.status is :leaked),
   }
@@ -73,7 +89,7 @@ pub fn Frame.active_cells(self) -> [Cell] {
 pub fn Frame.longest_free_run(self) -> Int {
   var longest = 0, run = 0
   for cell in @active_cells() {
-    run = if cell is :free | :just_freed(_, _) { run + 1 } else { 0 }
+    run = if @is_free(cell) { run + 1 } else { 0 }
     longest = max(longest, run)
   }
 
@@ -89,16 +105,7 @@ pub fn Frame.occupant(self, slot: Size) -> edit Occupant {
 
 // The name of the object that a reference to this slot means.
 pub fn Frame.name_at(self, slot: Size) -> Str {
-  if @cells[slot] is :forwarding(name, _) { name } else { @occupant(slot).name }
-}
-
-// How many slots are covered by what starts at this slot.
-pub fn Frame.size_at(self, slot: Size) -> ObjectSize {
-  match @cells[slot] {
-    :just_freed(_, size) => size
-    :forwarding(_, to) => @occupant(to).size
-    else => @occupant(slot).size
-  }
+  if @cells[slot] is :forwarding(name, _, _) { name } else { @occupant(slot).name }
 }
 
 pub fn Frame.enqueue(edit self, slot: Size) {
@@ -106,24 +113,48 @@ pub fn Frame.enqueue(edit self, slot: Size) {
   @occupant(slot).status = :queued
 }
 
-pub fn cells_of(slots: [Object?], reachable: Set<Text>) -> List<Cell> {
-  claim result.size == slots.size
+pub fn Frame.put(edit self, first: Size, take cell: Cell) { cover(edit @cells, first, cell) }
 
-  var cells = List.filled(slots.size, Cell.free)
+// Shows the outline of an object that this step has freed.
+pub fn Frame.put_freed(edit self, first: Size, object: Object) {
+  @put(first, :just_freed(object.name, object.size))
+}
+
+// The cells of `area_count` areas. The one at `area_start` has these slots, and any other is free.
+pub fn cells_of(
+  slots: [Object?],
+  reachable: Set<Text>,
+  area_start: Size = 0,
+  area_count: Size = 1,
+) -> List<Cell> {
+  claim result.size == area_count * slots.size
+
+  var cells = List.filled(area_count * slots.size, Cell.free)
   for slot, content in slots {
-    if content is some(object) { place(edit cells, slot, object, reachable) }
+    object = content else continue
+    cell = object_cell(object, offset(object.links, area_start), reachable)
+    cover(edit cells, area_start + slot, cell)
   }
 
   cells
 }
 
-pub fn place(edit cells: [Cell], first: Size, object: Object, reachable: Set<Text>) {
-  cells[first] = :object(Occupant {
+// `links` are the object's, as the frame numbers its slots.
+pub fn object_cell(object: Object, take links: List<Size>, reachable: Set<Text>) -> Cell {
+  :object(Occupant {
     name: object.name,
     size: object.size,
-    links: object.links,
+    links,
     is_reachable: reachable.has(object.name),
   })
+}
 
-  for later in first + 1..first + object.size { cells[later] = :continued }
+// A collector numbers each area's slots from 0. This gives their numbers in a frame.
+pub fn offset(slots: [Size], area_start: Size) -> List<Size> {
+  slots.map(slot => area_start + slot)
+}
+
+fn cover(edit cells: [Cell], first: Size, take cell: Cell) {
+  for later in first + 1..first + cell.size() { cells[later] = :continued(first) }
+  cells[first] = cell
 }

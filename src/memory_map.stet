@@ -15,18 +15,15 @@ pub fn text(script: Script) -> Text {
 }
 
 fn row(method: Method, shown: Frame, stopped_at: Int?) -> Text {
-  var written = "{method.name}:", owner = ""
+  var written = "{method.name}:"
 
   // A method that has stopped goes on showing its memory as it was then.
   for cell in shown.active_cells() {
-    match cell {
-      :free | :just_freed(_, _) => owner = "."
-      :object(occupant) => owner = occupant.name
-      :continued => {}
-      :forwarding(_, _) => panic("a script can't end in the middle of a pass")
+    written += match shown.start_of(cell) {
+      :free | :just_freed(_, _) => " ."
+      :object(occupant) => " {occupant.name}"
+      else => panic("a script can't end in the middle of a pass")
     }
-
-    written += " {owner}"
   }
 
   if stopped_at is some(number) { written += " (out of memory at line {number})" }

@@ -59,8 +59,8 @@ test "a refusal names its line" {
 fn name_at(shown: Frame, slot: Size) -> Text {
   match shown.cells[slot] {
     :object(occupant) => occupant.name
-    :forwarding(_, to) => shown.occupant(to).name
-    :free | :just_freed(_, _) | :continued => panic("an arrow points at no object's first slot")
+    :forwarding(_, _, to) => shown.occupant(to).name
+    :free | :just_freed(_, _) | :continued(_) => panic("an arrow points at no object's first slot")
   }
 }
 
@@ -107,17 +107,17 @@ fn check_leaks(shown: Frame, expected: Model) {
   expect objects_named(warning.cut_text("That also traps").1 else "") == expected.trapped()
 }
 
-// Each object and forwarding address has just as many cells as the script gave it, in one area.
+// Whatever is in a slot has just as many cells as the script gave its object, in one area.
 fn check_wholeness(shown: Frame, expected: Model, area_size: Size) {
   for area in shown.cells.chunks(area_size) {
     var owed = 0
     for cell in area {
-      expect (cell is :continued) == (owed > 0)
+      expect (cell is :continued(_)) == (owed > 0)
       owed = match cell {
         :object(occupant) => expected.sizes[occupant.name] - 1
-        :forwarding(name, _) => expected.sizes[name] - 1
-        :continued => owed - 1
-        :free | :just_freed(_, _) => 0
+        :forwarding(name, _, _) | :just_freed(name, _) => expected.sizes[name] - 1
+        :continued(_) => owed - 1
+        :free => 0
       }
     }
 
@@ -180,9 +180,9 @@ fn state_of(shown: Frame) -> State {
   var cells: List<Text> = List.filled(shown.cells.size, ".")
   for first, cell in shown.cells {
     (text, size) = match cell {
-      :free | :continued => continue
+      :free | :continued(_) => continue
       :just_freed(name, size) => ("-{name}", size)
-      :forwarding(_, to) => ("@{to}", shown.occupant(to).size)
+      :forwarding(_, _, to) => ("@{to}", shown.occupant(to).size)
       :object(occupant) => ("{occupant.name}", occupant.size)
     }
 

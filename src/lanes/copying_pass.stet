@@ -7,10 +7,10 @@ fn TracingLane.copying_pass(edit self, reachable: Set<Text>, reason: Str) -> Lis
     frames.push(@show_copying(step, pass, reachable, @copying_caption(step, pass, reason)))
   })
 
-  var left_behind = List<(Size, Cell)>()
+  var left_behind = List<(Size, Object)>()
   for slot, content in @memory.slots {
     if content is some(object) and copied.forwarding[slot] is none {
-      left_behind.push((@area_start + slot, :just_freed(object.name, object.size)))
+      left_behind.push((@area_start + slot, object))
     }
   }
 
@@ -21,7 +21,7 @@ fn TracingLane.copying_pass(edit self, reachable: Set<Text>, reason: Str) -> Lis
 
   outcome = "The pass moved {moved.with_noun("object", "objects")}, and freed {left_behind.size} without a visit."
   var closing = @at_rest(reachable, "The whole old area is freed at once. {outcome}")
-  for (slot, remains) in left_behind { closing.cells[slot] = remains }
+  for (slot, object) in left_behind { closing.put_freed(slot, object) }
   frames.push(closing)
   frames
 }
@@ -52,11 +52,10 @@ fn TracingLane.show_copying(
       []
     }
 
-    moved = Object { ..original, links: @partly_redirected(original.links, redirected) }
-
+    links = @partly_redirected(original.links, redirected)
     slot = @fresh_start() + pass.moves.destination(at)
-    shown.cells[@area_start + origin] = :forwarding(original.name, slot)
-    frame.place(edit shown.cells, slot, moved, reachable)
+    shown.put(@area_start + origin, :forwarding(original.name, original.size, slot))
+    shown.put(slot, frame.object_cell(original, links, reachable))
     if at < head { shown.occupant(slot).status = :kept } else { shown.enqueue(slot) }
   }
 

@@ -95,7 +95,7 @@ fn show_freed(
   event: Str,
 ) -> Frame {
   var shown = show(cascade, reachable, totals, event)
-  shown.cells[slot] = :just_freed(object.name, object.size)
+  shown.put_freed(slot, object)
   shown.focus = slot
 
   // An object that's freed by hand may have linked to itself.

@@ -48,7 +48,7 @@ test "a larger object is placed and freed whole" {
   expect play(4, "new a big:3")[0].caption
     == "big takes slots 1 to 3. Its root gives it a count of 1."
   expect play(4, "new a big:3\ndrop big").map(sketch)
-    == ["a big? = = | [0] | [1]", "a -big . . | [0] | []"]
+    == ["a big? = = | [0] | [1]", "a -big = = | [0] | []"]
 }
 
 test "garbage is blamed when there are too few free slots" {
@@ -63,7 +63,7 @@ test "fragmentation is blamed when there are just enough, even beside garbage" {
 
 test "an object that's freed by hand goes in one step, and what only it held in the next" {
   frames = play(3, "new a b:2\nlink a -> a -> b -> a\ndrop b\nfree a")
-  expect frames.map(sketch) == ["-a b? = | [] | [1]", ". -b . | [] | []"]
+  expect frames.map(sketch) == ["-a b? = | [] | [1]", ". -b = | [] | []"]
   expect frames.map(shown => shown.totals.freed) == [1, 2]
   expect frames.map(shown => "{shown.caption}") == [
     "a is freed by hand. That takes a reference away from b.",

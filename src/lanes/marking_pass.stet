@@ -44,11 +44,7 @@ fn TracingLane.show_marking(
 
   for slot in pass.queue { shown.enqueue(slot) }
   if step is :scanned(slot, _) | :swept(slot) { shown.focus = slot }
-  if step is :swept(slot) {
-    swept = @memory.object(slot)
-    shown.cells[slot] = :just_freed(swept.name, swept.size)
-  }
-
+  if step is :swept(slot) { shown.put_freed(slot, @memory.object(slot)) }
   shown
 }
 

@@ -23,9 +23,9 @@ pub fn sketch(frame: Frame) -> Text {
 fn sketch_cell(cell: Cell) -> Text {
   match cell {
     :free => "."
-    :continued => "="
+    :continued(_) => "="
     :just_freed(name, _) => "-{name}"
-    :forwarding(_, to) => "@{to}"
+    :forwarding(_, _, to) => "@{to}"
     :object(occupant) => {
       links = occupant.links.map(slot => ">{slot}").join("")
       "{occupant.name}{status_sign(occupant.status)}{links}"

@@ -4,7 +4,7 @@ part marking_pass, copying_pass
 
 import ../by_hand
 import ../copying
-import ../frame { Cell, Frame, Totals }
+import ../frame { Frame, Totals, offset }
 import ../marking
 import ../memory { Memory, Object, ObjectSize }
 import ../script { Action }
@@ -74,12 +74,12 @@ fn TracingLane.create(edit self, name: Str, size: ObjectSize, reachable: Set<Tex
 
 fn TracingLane.free(edit self, name: Str, reachable: Set<Text>) -> Frame {
   slot = naming.slot_of(@memory, name)
-  size = @memory.object(slot).size
+  object = copy @memory.object(slot)
   @memory = by_hand.free(@memory, slot)
   @totals.freed += 1
 
   var shown = @after_change(reachable, naming.describe_free(name))
-  shown.cells[@area_start + slot] = :just_freed(name, size)
+  shown.put_freed(@area_start + slot, object)
   shown.focus = @area_start + slot
   shown
 }
@@ -103,15 +103,8 @@ fn TracingLane.at_rest(self, reachable: Set<Text>, caption: Str) -> Frame {
     :copying => @titles_by_area("in use", "spare")
   }
 
-  var cells = List.filled(@memory.slots.size * area_titles.size, Cell.free)
-  for slot, content in @memory.slots {
-    object = content else continue
-    placed = Object { ..object, links: offset(object.links, @area_start) }
-    frame.place(edit cells, @area_start + slot, placed, reachable)
-  }
-
   Frame {
-    cells,
+    cells: frame.cells_of(@memory.slots, reachable, @area_start, area_titles.size),
     roots: offset(@memory.roots, @area_start),
     caption,
     totals: @totals,
@@ -123,5 +116,3 @@ fn TracingLane.at_rest(self, reachable: Set<Text>, caption: Str) -> Frame {
 fn TracingLane.titles_by_area(self, in_use: Str, other: Str) -> List<Text> {
   if @area_start == 0 { [in_use, other] } else { [other, in_use] }
 }
-
-fn offset(slots: [Size], area_start: Size) -> List<Size> { slots.map(slot => area_start + slot) }

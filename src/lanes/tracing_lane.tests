@@ -66,7 +66,7 @@ test "a larger object moves whole, and its forwarding address keeps its old slot
     "x = a = . . . . | [2] | []",
     "x = @4 = a? = . . | [4] | [4]",
     "x = @4 = a+ = . . | [4] | []",
-    "-x . . . a = . . | [4] | []",
+    "-x = . . a = . . | [4] | []",
     ". . . . a = b = | [4, 6] | []",
   ]
   expect frames.map(shown => shown.usage().used) == [4, 6, 6, 2, 4]
@@ -92,7 +92,7 @@ test "marking blames fragmentation by what its pass has left" {
 
 test "a free takes one step, in the area that's in use, and leaves what the object led to" {
   (tracer, expected) =
-    each((Tracer.marking, "-a . b | [] | []"), (Tracer.copying, ". . . -a . b | [] | []"))
+    each((Tracer.marking, "-a = b | [] | []"), (Tracer.copying, ". . . -a = b | [] | []"))
   frames = play(tracer, 3, "new a:2 b\nlink a -> b\ndrop b\ncollect\nfree a")
   expect frames.map(sketch) == [expected]
   expect frames[0].caption == "a is freed by hand. The garbage stays until the next pass."

@@ -66,11 +66,11 @@ pub fn Diagram.sprites(self, frame: Frame) -> List<Sprite> {
   for slot, cell in frame.cells {
     at = @anchor(slot)
     match cell {
-      :free | :continued => {}
+      :free | :continued(_) => {}
       :just_freed(name, size) =>
         sprites.push(@drawing("remains {slot}", :back, at, box("freed", name, "✕", size)))
-      :forwarding(name, to) => {
-        stub = box("forwarding", "→ slot {to}", none, frame.size_at(slot))
+      :forwarding(name, size, to) => {
+        stub = box("forwarding", "→ slot {to}", none, size)
         sprites.push(@drawing("remains {slot}", :back, at, stub))
         sprites.push(@arrow("forwarding {name}", "forwarding", @across(slot, to, -port_offset)))
       }
@@ -83,7 +83,7 @@ pub fn Diagram.sprites(self, frame: Frame) -> List<Sprite> {
 
   for root in frame.roots { sprites.push(@root_arrow(frame, root)) }
   if frame.focus is some(slot) {
-    sprites.push(@drawing("focus", :front, @anchor(slot), focus_outline(frame.size_at(slot))))
+    sprites.push(@drawing("focus", :front, @anchor(slot), focus_outline(frame.cells[slot].size())))
   }
 
   sprites

@@ -16,17 +16,16 @@ fn legend_meaning(occupant: Occupant) -> Str {
 }
 
 fn expected_size(shown: Frame, first: Size) -> Int {
-  if shown.cells[first] is :just_freed(_, size) { return size }
   var end = first + 1
-  while shown.cells.get(end) is some(:continued) { end += 1 }
+  while shown.cells.get(end) is some(:continued(_)) { end += 1 }
   end - first
 }
 
 fn expected_slots(shown: Frame) -> List<Text> {
   var slots: List<Text> = shown.cells.map(cell => match cell {
-    :free | :continued => ""
+    :free | :continued(_) => ""
     :just_freed(name, _) => "{name} ✕"
-    :forwarding(_, to) => "→ slot {to} (forwarding address)"
+    :forwarding(_, _, to) => "→ slot {to} (forwarding address)"
     :object(occupant) => {
       count = occupant.count.map(number => " {number}") else ""
       "{occupant.name}{count}{if occupant.status is :kept { " ✓" } else { "" }} ({legend_meaning(occupant)})"
@@ -34,7 +33,7 @@ fn expected_slots(shown: Frame) -> List<Text> {
   })
 
   for first, cell in shown.cells {
-    if cell is :free | :continued { continue }
+    if cell is :free | :continued(_) { continue }
     for later in first + 1..first + expected_size(shown, first) { slots[later] = "|" }
   }
 
@@ -44,7 +43,7 @@ fn expected_slots(shown: Frame) -> List<Text> {
 fn expected_arrows(shown: Frame, area_size: Size) -> List<Text> {
   var arrows = shown.roots.map(to => "root → {to}")
   for from, cell in shown.cells {
-    if cell is :forwarding(_, to) { arrows.push("{from} → {to} (forwarding address)") }
+    if cell is :forwarding(_, _, to) { arrows.push("{from} → {to} (forwarding address)") }
     :object(owner) = cell else continue
     for to in owner.links {
       // A link that crosses between the areas is one that the collector hasn't got to yet.
@@ -78,7 +77,12 @@ fn expected_panel(method: Method, shown: Frame, area_size: Size, has_sizes: Bool
 
   size = shown.cells.size
   used = occupants(shown).sum(occupant => occupant.size)
-    + shown.cells.sum(cell => if cell is :forwarding(_, to) { shown.occupant(to).size } else { 0 })
+    + shown.cells.sum(cell => if cell is :forwarding(_, _, to) {
+      shown.occupant(to).size
+    } else {
+      0
+    })
+
   garbage = occupants(shown).filter(occupant => not occupant.is_reachable)
   slots = expected_slots(shown)
 
