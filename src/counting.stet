@@ -10,7 +10,8 @@ import ./memory {
 import ./paths { has_link, leads_to }
 import ./reach { is_reachable }
 
-pub type Step = changed | freed(slot: Size, object: Object)
+pub type Step = changed(Change) | freed(slot: Size, object: Object, cause: Cause)
+pub type Cause = unreferenced | by_hand
 
 // The state while a change takes effect. The queue has the objects whose count has reached zero.
 pub data Cascade { memory: Memory, counts: List<Int>, queue: List<Size> = [] }
@@ -77,10 +78,7 @@ pub fn Counted.apply(edit self, change: Change, watch: fn(Step, Cascade)) {
     }
   }
 
-  var cascade = Cascade(@memory, @counts, change)
-  watch(:changed, cascade)
-  cascade.drain(watch)
-  self = Counted { memory: cascade.memory, counts: cascade.counts }
+  @settle(Cascade(@memory, @counts, change), :changed(change), watch)
 }
 
 // Only the prover uses this. On `apply`, the claim would cover the drawing in `watch` too.
@@ -91,8 +89,7 @@ pub fn Counted.apply_never_panics(edit self, change: Change) {
   @apply(change, (_, _) => {})
 }
 
-// Frees the object, and then what that leaves without a reference. `watch` sees the first of those
-// steps as `changed`.
+// Frees the object, and then what that leaves without a reference. `watch` sees each step.
 pub fn Counted.free_by_hand(edit self, slot: Size, watch: fn(Step, Cascade)) {
   require by_hand.can_free(@memory, slot)
   claim terminates
@@ -104,10 +101,8 @@ pub fn Counted.free_by_hand(edit self, slot: Size, watch: fn(Step, Cascade)) {
     if is_reachable((old @memory).after(:drop(slot)), other) { @memory.slots[other] == object }
   }
 
-  var cascade = Cascade.after_free(@memory, @counts, slot)
-  watch(:changed, cascade)
-  cascade.drain(watch)
-  self = Counted { memory: cascade.memory, counts: cascade.counts }
+  first = Step.freed(slot, @memory.object(slot), :by_hand)
+  @settle(Cascade.after_free(@memory, @counts, slot), first, watch)
 }
 
 // Only the prover uses this, as it does `apply_never_panics`.
@@ -116,6 +111,17 @@ pub fn Counted.free_never_panics(edit self, slot: Size) {
   claim never panics
 
   @free_by_hand(slot, (_, _) => {})
+}
+
+// Shows the step that began the cascade, runs it to its end, and keeps what's left.
+fn Counted.settle(edit self, take cascade: Cascade, first: Step, watch: fn(Step, Cascade)) {
+  proved require is_sound(cascade)
+  claim keeps_reachable(old cascade.memory, @memory)
+  claim keeps_just_leaks(old cascade.memory, @memory)
+
+  watch(first, cascade)
+  cascade.drain(watch)
+  self = Counted { memory: cascade.memory, counts: cascade.counts }
 }
 
 // Nothing has changed, except that some unreachable objects are gone.
@@ -201,7 +207,7 @@ fn Cascade.free_next(edit self) -> Step {
   proof unreferenced(@memory, slot)
   object = @memory.free(slot)
   @release(object.links)
-  :freed(slot, object)
+  :freed(slot, object, :unreferenced)
 }
 
 // Takes one off the count of each target, and queues those that reach zero.

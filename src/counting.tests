@@ -62,6 +62,18 @@ test "an object that's freed by hand goes at once, and what only it held follows
   expect seen == [".bc. [0, 1, 0, 0] [2]", ".b.. [0, 0, 0, 0] [1]", ".... [0, 0, 0, 0] []"]
 }
 
+test "each step says what it changed, or what it freed and why" {
+  var counted = three_objects([(0, 1)]), steps = List<Step>()
+  counted.apply(:link(1, 0), (step, _) => steps.push(step))
+  (a, b) = (copy counted.memory.object(0), copy counted.memory.object(1))
+  counted.free_by_hand(0, (step, _) => steps.push(step))
+  expect steps == [
+    :changed(:link(1, 0)),
+    :freed(0, a, :by_hand),
+    :freed(1, Object { ..b, links: [] }, :unreferenced),
+  ]
+}
+
 test "freeing by hand breaks the object's own ring, but not a ring that it leads to" {
   var counted = three_objects([(0, 0), (0, 1), (1, 0), (1, 2), (2, 2), (2, 0)])
   counted.free_by_hand(0, (_, _) => {})

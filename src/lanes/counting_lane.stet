@@ -1,9 +1,9 @@
 // Plays a script under reference counting, and tells what happens.
-import ../counting { Cascade, Counted }
+import ../counting { Cascade, Cause, Counted, Step }
 import ../frame { Frame, Totals }
 import ../leaks { Leaks }
-import ../memory { Memory, Object, ObjectSize }
-import ../script { Action, Change }
+import ../memory { Change, Memory, Object, ObjectSize }
+import ../script { Action }
 import ./naming
 import ./stopping
 
@@ -23,8 +23,8 @@ pub fn CountingLane.play(edit self, action: Action, reachable: Set<Text>) -> Lis
   if @has_stopped { return [] }
   match action {
     :create(name, size) => [@create(name, size, reachable)]
-    :change(change) => @change(change, reachable)
-    :free(name) => @free(name, reachable)
+    :change(change) => @change(naming.resolve(@counted.memory, change), reachable)
+    :free(name) => @free(naming.slot_of(@counted.memory, name), reachable)
     :collect => [@at_rest(reachable, "Counting has no pass to run.")]
     :say(_) => []
   }
@@ -41,70 +41,61 @@ fn CountingLane.create(edit self, name: Str, size: ObjectSize, reachable: Set<Te
 }
 
 fn CountingLane.change(edit self, change: Change, reachable: Set<Text>) -> List<Frame> {
-  resolved = naming.resolve(@counted.memory, change)
-  (target, direction) = match resolved {
+  var frames = List<Frame>()
+
+  // allow(slow-guard): each frame visits every reference anyway.
+  @counted.apply(change, (step, cascade) => {
+    frames.push(show_step(step, cascade, reachable, edit @totals))
+  })
+
+  frames
+}
+
+fn CountingLane.free(edit self, slot: Size, reachable: Set<Text>) -> List<Frame> {
+  var frames = List<Frame>()
+
+  // allow(slow-guard): each frame visits every reference anyway.
+  @counted.free_by_hand(slot, (step, cascade) => {
+    frames.push(show_step(step, cascade, reachable, edit @totals))
+  })
+
+  frames
+}
+
+// Adds the step to the totals too.
+fn show_step(step: Step, cascade: Cascade, reachable: Set<Text>, edit totals: Totals) -> Frame {
+  match step {
+    :changed(change) => show(cascade, reachable, totals, change_caption(cascade, change))
+    :freed(slot, object, cause) => {
+      totals.freed += 1
+      var shown = show(cascade, reachable, totals, freed_caption(cascade, slot, object, cause))
+      shown.put_freed(slot, object)
+      shown.focus = slot
+      shown
+    }
+  }
+}
+
+fn change_caption(cascade: Cascade, change: Change) -> Text {
+  (target, direction) = match change {
     :hold(slot) | :link(_, slot) => (slot, "rises")
     :drop(slot) | :unlink(_, slot) => (slot, "falls")
   }
 
-  var frames = List<Frame>()
-
-  // allow(slow-guard): each frame visits every reference anyway.
-  @counted.apply(resolved, (step, cascade) => match step {
-    :changed => {
-      effect =
-        "{cascade.memory.object(target).name}'s count {direction} to {cascade.counts[target]}"
-      frames.push(show(cascade, reachable, @totals, "{naming.describe(change)}, so {effect}."))
-    }
-    :freed(slot, object) => {
-      @totals.freed += 1
-      frames.push(show_freed(cascade, reachable, @totals, slot, object, unreferenced(object)))
-    }
-  })
-
-  frames
+  effect = "{cascade.memory.object(target).name}'s count {direction} to {cascade.counts[target]}"
+  "{naming.describe(cascade.memory, change)}, so {effect}."
 }
 
-fn CountingLane.free(edit self, name: Str, reachable: Set<Text>) -> List<Frame> {
-  first_slot = naming.slot_of(@counted.memory, name)
-  first = copy @counted.memory.object(first_slot)
-  var frames = List<Frame>()
-
-  // allow(slow-guard): each frame visits every reference anyway.
-  @counted.free_by_hand(first_slot, (step, cascade) => {
-    @totals.freed += 1
-    frames.push(match step {
-      :changed =>
-        show_freed(cascade, reachable, @totals, first_slot, first, naming.describe_free(name))
-      :freed(slot, object) =>
-        show_freed(cascade, reachable, @totals, slot, object, unreferenced(object))
-    })
-  })
-
-  frames
-}
-
-fn unreferenced(object: Object) -> Text { "Nothing refers to {object.name}, so it's freed." }
-
-fn show_freed(
-  cascade: Cascade,
-  reachable: Set<Text>,
-  totals: Totals,
-  slot: Size,
-  object: Object,
-  event: Str,
-) -> Frame {
-  var shown = show(cascade, reachable, totals, event)
-  shown.put_freed(slot, object)
-  shown.focus = slot
+fn freed_caption(cascade: Cascade, slot: Size, object: Object, cause: Cause) -> Text {
+  event = match cause {
+    :unreferenced => "Nothing refers to {object.name}, so it's freed."
+    :by_hand => naming.describe_free(object.name)
+  }
 
   // An object that's freed by hand may have linked to itself.
   targets = object.links.filter(target => target != slot)
-  if not targets.is_empty() {
-    shown.caption += " That takes a reference away from {naming.list(cascade.memory, targets)}."
-  }
-
-  shown
+  if targets.is_empty() { return event }
+  "{event} That takes a reference away from {naming.list(cascade.memory, targets)}."
 }
 
 fn CountingLane.at_rest(self, reachable: Set<Text>, caption: Str) -> Frame {

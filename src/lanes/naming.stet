@@ -15,11 +15,13 @@ pub fn slot_of(memory: Memory, name: Str) -> Size {
   memory.slot_of(name) else panic("a script only uses reachable objects, and those are never freed")
 }
 
+fn name_at(memory: Memory, slot: Size) -> Str { memory.object(slot).name }
+
 // Lists the objects in these slots, as in "a, b and c".
 pub fn list(memory: Memory, slots: [Size]) -> Text {
   require not slots.is_empty()
 
-  var names = slots.map(slot => "{memory.object(slot).name}")
+  var names = slots.map(slot => "{name_at(memory, slot)}")
   last = names.remove(names.size - 1)
   if names.is_empty() { last } else { "{names.join(", ")} and {last}" }
 }
@@ -29,12 +31,12 @@ pub fn span(first: Size, size: ObjectSize) -> Text {
   if size == 1 { "slot {first}" } else { "slots {first} to {first + size - 1}" }
 }
 
-pub fn describe(change: script.Change) -> Text {
+pub fn describe(memory: Memory, change: Change) -> Text {
   match change {
-    :hold(name) => "A root now points at {name}"
-    :drop(name) => "The root that held {name} is dropped"
-    :link(from, to) => "{from} now links to {to}"
-    :unlink(from, to) => "The link from {from} to {to} is cut"
+    :hold(slot) => "A root now points at {name_at(memory, slot)}"
+    :drop(slot) => "The root that held {name_at(memory, slot)} is dropped"
+    :link(from, to) => "{name_at(memory, from)} now links to {name_at(memory, to)}"
+    :unlink(from, to) => "The link from {name_at(memory, from)} to {name_at(memory, to)} is cut"
   }
 }
 

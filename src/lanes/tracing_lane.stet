@@ -42,9 +42,11 @@ pub fn TracingLane.play(edit self, action: Action, reachable: Set<Text>) -> List
   match action {
     :create(name, size) => @create(name, size, reachable)
     :change(change) => {
+      resolved = naming.resolve(@memory, change)
+
       // allow(slow-guard): the frame visits every reference anyway.
-      @memory.apply(naming.resolve(@memory, change))
-      [@after_change(reachable, "{naming.describe(change)}.")]
+      @memory.apply(resolved)
+      [@after_change(reachable, "{naming.describe(@memory, resolved)}.")]
     }
     :free(name) => [@free(name, reachable)]
     :collect => @collect(reachable, "A pass begins.")
