@@ -1,7 +1,8 @@
 // Each method's memory at the script's end, as text for an answer key.
 import ./frame { Frame }
+import ./methods { Method }
 import ./script { Script }
-import ./storyboard { Method }
+import ./storyboard
 
 pub fn text(script: Script) -> Text {
   var stopped_at: [Int?; 3] = [none; 3]

@@ -1,24 +1,19 @@
 // Plays a script under all three methods, and lines their frames up as scenes.
+import arrays
 import ./frame { Frame }
-import ./lanes/counting_lane { CountingLane }
-import ./lanes/tracing_lane { TracingLane }
+import ./lanes/lanes { Lanes }
+import ./methods { Method }
 import ./program { Program }
 import ./script { Mistake, Script }
 
-pub table Method | title: Str {
-  counting       | "Reference counting"
-  marking        | "Mark and sweep"
-  copying        | "Copying"
-}
-
 pub data Scene {
-  frames: [Frame; 3],        // In the order of Method's cases.
+  frames: [Frame; 3],        // One for each method, which `frame` finds.
   line_number: Int? = none,  // The opening and closing scenes are at no line.
   narration: Text = "",
   is_routine: Bool = false,  // It only builds the objects up: nothing is lost, collected or said.
 }
 
-pub fn Scene.frame(self, method: Method) -> read Frame { @frames[Int(method)] }
+pub fn Scene.frame(self, method: Method) -> edit Frame { @frames[Int(method)] }
 
 pub fn play(script: Script) -> List<Scene> {
   var scenes = List<Scene>()
@@ -30,10 +25,8 @@ pub fn play(script: Script) -> List<Scene> {
 // Returns the closing scene, once `watch` has seen each of the others. Every scene has three whole
 // memories, so this holds on to no more than one action's frames.
 pub fn play_to_end(script: Script, watch: fn(Scene)) -> Scene {
-  size = script.memory_size
-  var program = Program(size), counting = CountingLane(size)
-  var marking = TracingLane(:marking, size), copying = TracingLane(:copying, size)
-  var scene = Scene { frames: [counting.opening(), marking.opening(), copying.opening()] }
+  var program = Program(script.memory_size), lanes = Lanes(script.memory_size)
+  var scene = Scene { frames: arrays.map(Method.all, method => lanes.opening(method)) }
   var reachable = Set<Text>()
   watch(scene)
 
@@ -47,28 +40,30 @@ pub fn play_to_end(script: Script, watch: fn(Scene)) -> Scene {
       if action is :say(words) { scene.narration = words }
 
       reachable_before = replace(edit reachable, program.reachable())
-      lanes = [
-        counting.play(action, reachable),
-        marking.play(action, reachable),
-        copying.play(action, reachable),
-      ]
+      turns =
+        Method.all.map(method => Turn { method, frames: lanes.play(method, action, reachable) })
       scene.is_routine = action is :create(_, _) | :change(_)
         and reachable.has_all(reachable_before)
-        and lanes.all(frames => frames.size <= 1 and not frames.any(shown => shown.has_stopped))
-      side_by_side(edit scene, lanes, watch)
+        and turns.all(
+          turn => turn.frames.size <= 1 and not turn.frames.any(shown => shown.has_stopped)
+        )
+      side_by_side(edit scene, turns, watch)
     }
   }
 
   closing(scene)
 }
 
+// What one method shows of one action.
+data Turn { method: Method, frames: List<Frame> }
+
 // The methods start each action together, and one that finishes early waits for the others.
 // `scene` is left as the last of the scenes.
-fn side_by_side(edit scene: Scene, lanes: [List<Frame>; 3], watch: fn(Scene)) {
+fn side_by_side(edit scene: Scene, turns: [Turn], watch: fn(Scene)) {
   var step = 0
-  while step == 0 or lanes.any(frames => step < frames.size) {
-    for lane, frames in lanes {
-      if step < frames.size { scene.frames[lane] = frames[step] }
+  while step == 0 or turns.any(turn => step < turn.frames.size) {
+    for turn in turns {
+      if step < turn.frames.size { scene.frame(turn.method) = turn.frames[step] }
     }
 
     watch(scene)

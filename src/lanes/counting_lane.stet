@@ -18,7 +18,6 @@ pub fn CountingLane.opening(self) -> Frame {
   )
 }
 
-// `reachable` has the names that the program can reach once the action is done.
 pub fn CountingLane.play(edit self, action: Action, reachable: Set<Text>) -> List<Frame> {
   if @has_stopped { return [] }
   match action {

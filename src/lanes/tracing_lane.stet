@@ -7,32 +7,36 @@ import ../copying
 import ../frame { Frame, Totals, offset }
 import ../marking
 import ../memory { Memory, Object, ObjectSize }
+import ../methods { Method }
 import ../script { Action }
 import ./naming
 import ./stopping
 
-pub type Tracer = marking | copying
+pub type TracingMethod = Method where it is not :counting
 
 pub type TracingLane {
-  tracer: Tracer,
+  method: TracingMethod,
   memory: Memory,
   area_start: Size = 0,  // The first slot of the area in use. Only copying changes it.
   totals: Totals = Totals {},
   has_stopped: Bool = false,
 }
 
-pub fn TracingLane.new(tracer: Tracer, size: Size) -> TracingLane {
-  TracingLane { tracer, memory: Memory(size) }
+pub fn TracingLane.new(method: TracingMethod, size: Size) -> TracingLane {
+  TracingLane { method, memory: Memory(size) }
 }
 
 pub fn TracingLane.opening(self) -> Frame {
-  @at_rest(Set(), match @tracer {
-    :marking => "Now and then, a pass marks all that the roots lead to, and sweeps away the rest."
-    :copying => "Now and then, a pass moves all that the roots lead to into a fresh area, and abandons the old one."
-  })
+  @at_rest(
+    Set(),
+    if @method is :marking {
+      "Now and then, a pass marks all that the roots lead to, and sweeps away the rest."
+    } else {
+      "Now and then, a pass moves all that the roots lead to into a fresh area, and abandons the old one."
+    },
+  )
 }
 
-// `reachable` has the names that the program can reach once the action is done.
 pub fn TracingLane.play(edit self, action: Action, reachable: Set<Text>) -> List<Frame> {
   claim if action is :free(_) {
     TracingLane.marking_pass never called and TracingLane.copying_pass never called
@@ -62,7 +66,7 @@ fn TracingLane.create(edit self, name: Str, size: ObjectSize, reachable: Set<Tex
 
     // A copying pass leaves all the free slots in one run, and the script was checked to have
     // enough.
-    @has_stopped = @tracer is :marking and not @memory.has_room(size)
+    @has_stopped = @method is :marking and not @memory.has_room(size)
   }
 
   if @has_stopped {
@@ -93,16 +97,18 @@ fn TracingLane.after_change(self, reachable: Set<Text>, caption: Str) -> Frame {
 }
 
 fn TracingLane.collect(edit self, reachable: Set<Text>, reason: Str) -> List<Frame> {
-  match @tracer {
-    :marking => @marking_pass(reachable, reason)
-    :copying => @copying_pass(reachable, reason)
+  if @method is :marking {
+    @marking_pass(reachable, reason)
+  } else {
+    @copying_pass(reachable, reason)
   }
 }
 
 fn TracingLane.at_rest(self, reachable: Set<Text>, caption: Str) -> Frame {
-  area_titles: List<Text> = match @tracer {
-    :marking => ["memory"]
-    :copying => @titles_by_area("in use", "spare")
+  area_titles: List<Text> = if @method is :marking {
+    ["memory"]
+  } else {
+    @titles_by_area("in use", "spare")
   }
 
   Frame {

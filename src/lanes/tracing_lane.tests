@@ -1,7 +1,7 @@
 import ./sketches { sketch }
 
-fn play(tracer: Tracer, size: Size, source: Str) -> List<Frame> {
-  var lane = TracingLane(tracer, size)
+fn play(method: TracingMethod, size: Size, source: Str) -> List<Frame> {
+  var lane = TracingLane(method, size)
   sketches.last_frames(source, (action, reachable) => lane.play(action, reachable))
 }
 
@@ -53,9 +53,9 @@ test "a second copying pass moves everything back" {
 }
 
 test "a full memory starts a pass" {
-  (tracer, expected) =
-    each((Tracer.marking, "c takes slot 0."), (Tracer.copying, "c takes slot 5."))
-  frames = play(tracer, 3, "{ring_and_garbage}\nnew c")
+  (method, expected) =
+    each((Method.marking, "c takes slot 0."), (Method.copying, "c takes slot 5."))
+  frames = play(method, 3, "{ring_and_garbage}\nnew c")
   expect frames[0].caption.starts_with("There's no slot for c, so a pass begins.")
   expect frames.last()?.caption == expected
 }
@@ -91,9 +91,9 @@ test "marking blames fragmentation by what its pass has left" {
 }
 
 test "a free takes one step, in the area that's in use, and leaves what the object led to" {
-  (tracer, expected) =
-    each((Tracer.marking, "-a = b | [] | []"), (Tracer.copying, ". . . -a = b | [] | []"))
-  frames = play(tracer, 3, "new a:2 b\nlink a -> b\ndrop b\ncollect\nfree a")
+  (method, expected) =
+    each((Method.marking, "-a = b | [] | []"), (Method.copying, ". . . -a = b | [] | []"))
+  frames = play(method, 3, "new a:2 b\nlink a -> b\ndrop b\ncollect\nfree a")
   expect frames.map(sketch) == [expected]
   expect frames[0].caption == "a is freed by hand. The garbage stays until the next pass."
   expect frames[0].totals.freed == 1

@@ -1,7 +1,7 @@
 // One method's panel: its memory, and below that its work queue, its use of slots and its captions.
 import markup
 import ../frame { Frame }
-import ../storyboard { Method }
+import ../methods { Method }
 import ./diagram { Diagram, slot_width }
 import ./film { Sprite }
 import ./lettering { Font }

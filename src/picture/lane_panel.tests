@@ -1,4 +1,5 @@
 import ../script
+import ../storyboard
 
 // The words and numbers in the drawings whose keys contain `part`, for each scene.
 fn words_shown(source: Str, method: Method, part: Str) -> List<Text> {

@@ -1,8 +1,8 @@
 // Each panel of the finished picture shows all of its method's frame, and no more.
 import ../examples
 import ../frame { Frame, Occupant, occupants }
+import ../methods { Method }
 import ../model { Freeing, Sizing, SmallMemory, Style }
-import ../storyboard { Method }
 import ./audience { Panel }
 import ./played { Played }
 

@@ -1,8 +1,9 @@
 // Lays the page out, and films each scene on it.
 import markup
 import unicode
+import ../methods { Method }
 import ../script { Script }
-import ../storyboard { Method, Scene }
+import ../storyboard { Scene }
 import ./film { Film, Sprite, StillMs }
 import ./lane_panel { LanePanel }
 import ./lettering { Font }
