@@ -11,8 +11,11 @@ pub data Frame {
   queue: List<Size> = [],
   focus: Size? = none,  // The slot that the collector is working on.
   warning: Text? = none,
-  has_stopped: Bool = false,  // It ran out of memory, and plays no more of the script.
+  stopped_at: Int? = none,  // The line at which it ran out of memory.
 }
+
+// A method plays no more of the script once it has shown such a frame.
+pub fn Frame.has_stopped(self) -> Bool { @stopped_at is not none }
 
 // Whatever covers several slots is in the cell of its first, along with its size, and its other
 // cells are `continued`.

@@ -5,17 +5,11 @@ import ./script { Script }
 import ./storyboard
 
 pub fn text(script: Script) -> Text {
-  var stopped_at: [Int?; 3] = [none; 3]
-  last = storyboard.play_to_end(script, scene => {
-    for lane, shown in scene.frames {
-      if shown.has_stopped and stopped_at[lane] is none { stopped_at[lane] = scene.line_number }
-    }
-  })
-
-  Method.all.map(method => row(method, last.frame(method), stopped_at[Int(method)])).join("")
+  last = storyboard.play_to_end(script, _ => {})
+  Method.all.map(method => row(method, last.frame(method))).join("")
 }
 
-fn row(method: Method, shown: Frame, stopped_at: Int?) -> Text {
+fn row(method: Method, shown: Frame) -> Text {
   var written = "{method.name}:"
 
   // A method that has stopped goes on showing its memory as it was then.
@@ -27,6 +21,6 @@ fn row(method: Method, shown: Frame, stopped_at: Int?) -> Text {
     }
   }
 
-  if stopped_at is some(number) { written += " (out of memory at line {number})" }
+  if shown.stopped_at is some(number) { written += " (out of memory at line {number})" }
   written + "\n"
 }

@@ -15,6 +15,11 @@ pub data Scene {
 
 pub fn Scene.frame(self, method: Method) -> edit Frame { @frames[Int(method)] }
 
+// A method that has stopped goes on showing the frame in which it did, and gets no more turns.
+fn Scene.running_methods(self) -> List<Method> {
+  Method.all.filter(method => not @frame(method).has_stopped())
+}
+
 pub fn play(script: Script) -> List<Scene> {
   var scenes = List<Scene>()
   last = play_to_end(script, scene => scenes.push(scene))
@@ -40,13 +45,12 @@ pub fn play_to_end(script: Script, watch: fn(Scene)) -> Scene {
       if action is :say(words) { scene.narration = words }
 
       reachable_before = replace(edit reachable, program.reachable())
-      turns =
-        Method.all.map(method => Turn { method, frames: lanes.play(method, action, reachable) })
+      turns = scene.running_methods()
+        .map(method => Turn { method, frames: lanes.play(method, action, line.number, reachable) })
+
       scene.is_routine = action is :create(_, _) | :change(_)
         and reachable.has_all(reachable_before)
-        and turns.all(
-          turn => turn.frames.size <= 1 and not turn.frames.any(shown => shown.has_stopped)
-        )
+        and turns.all(turn => turn.frames is [only] and not only.has_stopped())
       side_by_side(edit scene, turns, watch)
     }
   }
@@ -74,8 +78,8 @@ fn side_by_side(edit scene: Scene, turns: [Turn], watch: fn(Scene)) {
 fn closing(take scene: Scene) -> Scene {
   scene.is_routine = false
   scene.line_number = none
-  for edit shown in scene.frames {
-    if shown.has_stopped { continue }
+  for method in scene.running_methods() {
+    edit shown = scene.frame(method)
     shown.focus = none
     shown.caption = match shown.garbage_count() {
       0 => "The end. No garbage is left."

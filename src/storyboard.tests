@@ -43,9 +43,17 @@ test "the others go on when counting runs out of memory" {
   expect last.frame(:counting).caption.starts_with("Out of memory!")
 }
 
+test "a method that has stopped shows nothing of the later lines" {
+  scenes = play(script.parse("memory 2\nnew a b\nlink a -> b -> a\ndrop a b\nnew c\ndrop c"))
+  stop = scenes.find_where(scene => scene.line_number == 5) else panic("it's never played")
+  expect scenes[stop].frame(:counting).stopped_at == 5
+  expect scenes[stop..].all(scene => scene.frame(:counting) == scenes[stop].frame(:counting))
+}
+
 test "the others go on when marking runs out of memory, in the step after its pass" {
   scenes = play(script.parse("memory 5\nnew a:2\ndrop a\nnew b\nnew c:3\nlink c -> b"))
-  stop = scenes.find_where(scene => scene.frame(:marking).has_stopped) else panic("it never stops")
+  stop =
+    scenes.find_where(scene => scene.frame(:marking).has_stopped()) else panic("it never stops")
   expect scenes[stop - 1].frame(:marking).caption.starts_with("The sweep is over")
   expect scenes[stop].line_number == 5 and not scenes[stop].is_routine
   expect scenes[stop..].all(scene => scene.frame(:marking) == scenes[stop].frame(:marking))
@@ -130,7 +138,7 @@ test "every scene of a random script keeps the rules" (seed: u32, size: SmallMem
   (lines, models) = (sample.lines, sample.models)
   scenes = play(script.parse(sample.source()))
   stopped_at = Method.all.map(
-    method => scenes.first_where(scene => scene.frame(method).has_stopped)?.line_number
+    method => scenes.first_where(scene => scene.frame(method).has_stopped())?.line_number
   )
   for at, scene in scenes {
     number = scene.line_number else continue
@@ -142,13 +150,13 @@ test "every scene of a random script keeps the rules" (seed: u32, size: SmallMem
         == if method is :copying { 2 * sample.size } else { sample.size }
 
       // Until there's room for a new object, things are as they were before its line.
-      played = if shown.has_stopped { stopped_at[Int(method)] else number } else { number }
+      played = if shown.has_stopped() { stopped_at[Int(method)] else number } else { number }
       lacks_room = lines[played - 1].starts_with("new") and not names_in(shown).has("o{played}")
       expected = models[if lacks_room { played - 1 } else { played }]
       live = expected.live()
 
       check_wholeness(shown, expected, sample.size)
-      if shown.has_stopped {
+      if shown.has_stopped() {
         needed = models[played].sizes["o{played}"]
         expect method is not :copying
         expect not shown.cells
@@ -198,7 +206,7 @@ fn state_of(shown: Frame) -> State {
     freed: shown.totals.freed,
     moved: shown.totals.moved,
     longest_run: shown.longest_free_run(),
-    has_stopped: shown.has_stopped,
+    has_stopped: shown.has_stopped(),
   }
 }
 
@@ -257,7 +265,7 @@ test "a step is routine just when every method that's running simply does as the
     is_only_step = scenes.count(other => other.line_number == number) == 1
     only_builds = Method.all.all(method => {
       (before, after) = (scenes[at - 1].frame(method), scene.frame(method))
-      before.has_stopped
+      before.has_stopped()
         or (names_in(after) == names_in(before).union(made)
           and after.usage().garbage == before.usage().garbage)
     })
@@ -311,7 +319,7 @@ test "the random scripts fill the memory, so that a pass begins and counting sto
   sample = model.random_script(0, 4, each(Style.all))
   frames = play(script.parse(sample.source())).flat_map(scene => copy scene.frames[..])
   expect frames.any(shown => shown.caption.starts_with("There's no slot"))
-  expect frames.any(shown => shown.has_stopped)
+  expect frames.any(shown => shown.has_stopped())
 }
 
 test "the random scripts with sizes stop counting for either reason, and marking too" {

@@ -7,7 +7,7 @@ import ../script { Action }
 import ./naming
 import ./stopping
 
-pub type CountingLane { counted: Counted, totals: Totals = Totals {}, has_stopped: Bool = false }
+pub type CountingLane { counted: Counted, totals: Totals = Totals {} }
 
 pub fn CountingLane.new(size: Size) -> CountingLane { CountingLane { counted: Counted(size) } }
 
@@ -18,10 +18,14 @@ pub fn CountingLane.opening(self) -> Frame {
   )
 }
 
-pub fn CountingLane.play(edit self, action: Action, reachable: Set<Text>) -> List<Frame> {
-  if @has_stopped { return [] }
+pub fn CountingLane.play(
+  edit self,
+  action: Action,
+  line_number: Int,
+  reachable: Set<Text>,
+) -> List<Frame> {
   match action {
-    :create(name, size) => [@create(name, size, reachable)]
+    :create(name, size) => [@create(name, size, line_number, reachable)]
     :change(change) => @change(naming.resolve(@counted.memory, change), reachable)
     :free(name) => @free(naming.slot_of(@counted.memory, name), reachable)
     :collect => [@at_rest(reachable, "Counting has no pass to run.")]
@@ -29,10 +33,15 @@ pub fn CountingLane.play(edit self, action: Action, reachable: Set<Text>) -> Lis
   }
 }
 
-fn CountingLane.create(edit self, name: Str, size: ObjectSize, reachable: Set<Text>) -> Frame {
+fn CountingLane.create(
+  edit self,
+  name: Str,
+  size: ObjectSize,
+  line_number: Int,
+  reachable: Set<Text>,
+) -> Frame {
   if not @counted.memory.has_room(size) {
-    @has_stopped = true
-    return stopping.out_of_memory(@at_rest(reachable, ""), name, size)
+    return stopping.out_of_memory(@at_rest(reachable, ""), name, size, line_number)
   }
 
   slot = @counted.create(name, size)

@@ -2,7 +2,7 @@ import ./sketches { sketch }
 
 fn play(size: Size, source: Str) -> List<Frame> {
   var lane = CountingLane(size)
-  sketches.last_frames(source, (action, reachable) => lane.play(action, reachable))
+  sketches.last_frames(source, (action, number, reachable) => lane.play(action, number, reachable))
 }
 
 test "a cascade is shown one object at a time" {
@@ -41,7 +41,7 @@ test "every ring is named" {
 test "the run stops when rings have filled the memory" {
   filled = "new a b\nlink a -> b -> a\ndrop a b\nnew c"
   expect play(2, filled)[0].caption.starts_with("Out of memory! Garbage has left no slot for c")
-  expect play(2, "{filled}\ndrop c").is_empty()
+  expect play(2, filled).map(shown => shown.stopped_at else 0) == [4]
 }
 
 test "a larger object is placed and freed whole" {

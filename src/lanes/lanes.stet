@@ -23,11 +23,18 @@ pub fn Lanes.opening(self, method: Method) -> Frame {
   }
 }
 
-// `reachable` has the names that the program can reach once the action is done.
-pub fn Lanes.play(edit self, method: Method, action: Action, reachable: Set<Text>) -> List<Frame> {
+// `reachable` has the names that the program can reach once the action is done. The method
+// mustn't have stopped.
+pub fn Lanes.play(
+  edit self,
+  method: Method,
+  action: Action,
+  line_number: Int,
+  reachable: Set<Text>,
+) -> List<Frame> {
   match method {
-    :counting => @counting.play(action, reachable)
-    :marking => @marking.play(action, reachable)
-    :copying => @copying.play(action, reachable)
+    :counting => @counting.play(action, line_number, reachable)
+    :marking => @marking.play(action, line_number, reachable)
+    :copying => @copying.play(action, line_number, reachable)
   }
 }

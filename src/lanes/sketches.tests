@@ -4,12 +4,14 @@ import ../program { Program }
 import ../script { Action }
 
 // Returns the frames of the script's last action.
-pub fn last_frames(source: Str, play: fn(Action, Set<Text>) -> List<Frame>) -> List<Frame> {
+pub fn last_frames(source: Str, play: fn(Action, Int, Set<Text>) -> List<Frame>) -> List<Frame> {
   parsed = script.parse(source)
   var program = Program(parsed.memory_size), frames = List<Frame>()
-  for action in parsed.lines.flat_map(line => line.actions) {
-    program.apply(action)
-    frames = play(action, program.reachable())
+  for line in parsed.lines {
+    for action in line.actions {
+      program.apply(action)
+      frames = play(action, line.number, program.reachable())
+    }
   }
 
   frames

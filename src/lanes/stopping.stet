@@ -3,9 +3,9 @@ import ../frame { Frame }
 import ../memory { ObjectSize }
 
 // `at_rest` has the method's memory as it stops.
-pub fn out_of_memory(take at_rest: Frame, name: Str, size: ObjectSize) -> Frame {
+pub fn out_of_memory(take at_rest: Frame, name: Str, size: ObjectSize, line_number: Int) -> Frame {
   at_rest.caption = "Out of memory! {blame(at_rest, name, size)}"
-  at_rest.has_stopped = true
+  at_rest.stopped_at = line_number
   at_rest
 }
 

@@ -19,7 +19,6 @@ pub type TracingLane {
   memory: Memory,
   area_start: Size = 0,  // The first slot of the area in use. Only copying changes it.
   totals: Totals = Totals {},
-  has_stopped: Bool = false,
 }
 
 pub fn TracingLane.new(method: TracingMethod, size: Size) -> TracingLane {
@@ -37,14 +36,18 @@ pub fn TracingLane.opening(self) -> Frame {
   )
 }
 
-pub fn TracingLane.play(edit self, action: Action, reachable: Set<Text>) -> List<Frame> {
+pub fn TracingLane.play(
+  edit self,
+  action: Action,
+  line_number: Int,
+  reachable: Set<Text>,
+) -> List<Frame> {
   claim if action is :free(_) {
     TracingLane.marking_pass never called and TracingLane.copying_pass never called
   }
 
-  if @has_stopped { return [] }
   match action {
-    :create(name, size) => @create(name, size, reachable)
+    :create(name, size) => @create(name, size, line_number, reachable)
     :change(change) => {
       resolved = naming.resolve(@memory, change)
 
@@ -58,7 +61,13 @@ pub fn TracingLane.play(edit self, action: Action, reachable: Set<Text>) -> List
   }
 }
 
-fn TracingLane.create(edit self, name: Str, size: ObjectSize, reachable: Set<Text>) -> List<Frame> {
+fn TracingLane.create(
+  edit self,
+  name: Str,
+  size: ObjectSize,
+  line_number: Int,
+  reachable: Set<Text>,
+) -> List<Frame> {
   var frames = List<Frame>()
   if not @memory.has_room(size) {
     needed = if size == 1 { "slot" } else { "run of {size} free slots" }
@@ -66,11 +75,9 @@ fn TracingLane.create(edit self, name: Str, size: ObjectSize, reachable: Set<Tex
 
     // A copying pass leaves all the free slots in one run, and the script was checked to have
     // enough.
-    @has_stopped = @method is :marking and not @memory.has_room(size)
-  }
-
-  if @has_stopped {
-    return frames + [stopping.out_of_memory(@at_rest(reachable, ""), name, size)]
+    if @method is :marking and not @memory.has_room(size) {
+      return frames + [stopping.out_of_memory(@at_rest(reachable, ""), name, size, line_number)]
+    }
   }
 
   // allow(slow-guard): the frame visits every slot anyway.

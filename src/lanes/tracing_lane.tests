@@ -2,7 +2,7 @@ import ./sketches { sketch }
 
 fn play(method: TracingMethod, size: Size, source: Str) -> List<Frame> {
   var lane = TracingLane(method, size)
-  sketches.last_frames(source, (action, reachable) => lane.play(action, reachable))
+  sketches.last_frames(source, (action, number, reachable) => lane.play(action, number, reachable))
 }
 
 // x is garbage, and a and b are a ring that a root holds by b.
