@@ -4,7 +4,7 @@ import markup
 import ../frame { Frame, Occupant, Status }
 import ../memory { ObjectSize }
 import ./film { Layer, Sprite }
-import ./lettering
+import ./names
 
 pub const slot_width = 140
 pub const slot_pitch = 50
@@ -122,7 +122,7 @@ fn box(class: Str, name: Str, badge: Text?, size: ObjectSize) -> Html {
   }
 
   reserved = if badge is none { 0 } else { badge_width }
-  inside.add(lettering.name(name, box_middle - reserved / 2, 0, 18, box_width - reserved - 10))
+  inside.add(names.label(name, box_middle - reserved / 2, 0, 18, box_width - reserved - 10))
   if badge is some(text) {
     x = box_left + box_width - badge_width / 2 - 3
     inside.add("<circle cx='{x}' r='12'/><text class='badge' x='{x}' y='5'>{text}</text>")

@@ -4,7 +4,9 @@ import ../frame { Frame }
 import ../methods { Method }
 import ./diagram { Diagram, slot_width }
 import ./film { Sprite }
-import ./lettering { Font }
+import ./font { Font }
+import ./lettering
+import ./names
 
 const padding = 14
 const heading_height = 42
@@ -103,7 +105,7 @@ fn LanePanel.queue(self, frame: Frame) -> List<Sprite> {
   }
 
   List.filled_by(labels.size, at => {
-    name = lettering.name(labels[at], chip_width / 2, 13, 15, chip_width - 6)
+    name = names.label(labels[at], chip_width / 2, 13, 15, chip_width - 6)
     chip: Html = "<g class='box queued'><rect width='{chip_width}' height='26' rx='5'/>{name}</g>"
     var sprite = @sprite("queued {labels[at]}", 3 + at * chip_pitch, @queue_top() + 22, chip)
 

@@ -2,7 +2,7 @@
 import markup
 import ../script { Line }
 import ./film { Sprite }
-import ./lettering { Font }
+import ./font { Font }
 
 pub const width = 254
 const heading_height = 46
@@ -10,7 +10,7 @@ const row_pitch = 24
 const text_left = 42
 const text_width = width - text_left - 14
 const continuation_indent = 10
-const font = Font.code(14)
+const code_font = Font.code(14)
 
 pub type Listing { rows: List<Row>, left: Int, top: Int, height: Int, first_shown: Size = 0 }
 
@@ -22,7 +22,7 @@ pub fn Listing.new(lines: [Line], left: Int, top: Int, height: Int) -> Listing {
   var rows = List<Row>()
   for line in lines {
     if line.actions is [:say(_)] { continue }
-    for at, text in font.wrap_in_order(line.text, text_width) {
+    for at, text in code_font.wrap_in_order(line.text, text_width) {
       rows.push(Row { line_number: line.number, text, is_continuation: at > 0 })
     }
   }

@@ -5,8 +5,9 @@ import ../methods { Method }
 import ../script { Script }
 import ../storyboard { Scene }
 import ./film { Film, Sprite, StillMs }
+import ./font { Font }
 import ./lane_panel { LanePanel }
-import ./lettering { Font }
+import ./lettering
 import ./listing { Listing }
 
 const style: Html = embed "style.html"
@@ -115,7 +116,8 @@ fn Page.new(script: Script, scenes: [Scene]) -> Page {
 
 fn Page.sprites(edit self, scenes: [Scene], at: Size) -> List<Sprite> {
   scene = scenes[at]
-  words = narration_font.paragraph(scene.narration, "narration", text_width, narration_pitch)
+  words =
+    lettering.paragraph(narration_font, scene.narration, "narration", text_width, narration_pitch)
   narration = Sprite {
     key: "narration",
     layer: :back,
@@ -138,7 +140,7 @@ fn Page.sprites(edit self, scenes: [Scene], at: Size) -> List<Sprite> {
 
 fn Page.svg(self, elements: List<Html>) -> Text {
   height = @footer_top + footer_height
-  title = title_font.paragraph(@title, "title", text_width, title_pitch)
+  title = lettering.paragraph(title_font, @title, "title", text_width, title_pitch)
   document: Html = """
     <svg xmlns='http://www.w3.org/2000/svg' viewBox='0 0 {page_width} {height}'>
     <title>{@title}</title>

@@ -1,50 +1,15 @@
 import html
 
-test "text wraps at spaces, and inside a word only if it must" {
-  expect Font.code(10).wrap("one two three", 50) == ["one two", "three"]
-  expect Font.code(10).wrap("a abcdefghijk", 50) == ["a", "abcdefgh", "ijk"]
-  expect Font.code(10).wrap("ごみを集める", 50) == ["ごみを集", "める"]
-}
-
-type Length = Int where 1 <= it <= 40
-
-test "wrapping loses no letter, and no row is too wide" (lengths: List<Length>) {
-  font = Font.prose(16)
-  text = lengths.map(length => "Wil".repeat(length)).join(" ")
-  wrapped = font.wrap(text, 200)
-  expect wrapped.join("").replace(" ", "") == text.replace(" ", "")
-  expect wrapped.all(row => font.width(row) <= 200)
-}
-
-test "beyond ASCII, every capital gets at least the room of a W, and nothing else gets more room" {
-  font = Font.prose(100)
-  ranges = ["Uppercase", "Lt"].flat_map(property => {
-    unicode.property_ranges(property) else panic("there's no such property")
-  })
-
-  var capitals = Set<Int>()
-  for range in ranges.chunks(2) {
-    for code in range[0]..=range[1] { capitals.add(code) }
-  }
-
-  for code in 0x80..0x20000 {
-    letter = Char.of(u32(code)) else continue
-    usual = 66 * unicode.char_width(letter)
-    expect font.width("{letter}")
-      == if capitals.has(code) { max(usual, font.width("W")) } else { usual }
-  }
-}
-
 test "a long name shrinks before it's cut" {
-  expect name("tree", 0, 0, 18, 62).text().ends_with("font-size='18'>tree</text>")
-  expect name("left_leaf", 0, 0, 18, 62).text().ends_with("font-size='11'>left_leaf</text>")
-  expect name("leftmost_leaf", 0, 0, 18, 62).text().ends_with("font-size='10'>left…_leaf</text>")
+  expect label("tree", 0, 0, 18, 62).text().ends_with("font-size='18'>tree</text>")
+  expect label("left_leaf", 0, 0, 18, 62).text().ends_with("font-size='11'>left_leaf</text>")
+  expect label("leftmost_leaf", 0, 0, 18, 62).text().ends_with("font-size='10'>left…_leaf</text>")
 }
 
 test "a first or last letter that's wider than its half stays, and the other side gives way" {
   expect without_middle("र्त्स्न्याabcdefg", 9) == "र्त्स्न्या…fg"
   expect without_middle("abcdefgर्त्स्न्या", 9) == "ab…र्त्स्न्या"
-  expect name("र्त्स्न्याaर्त्स्न्या", 0, 0, 15, 56)
+  expect label("र्त्स्न्याaर्त्स्न्या", 0, 0, 15, 56)
     .text()
     .ends_with("textLength='56' lengthAdjust='spacingAndGlyphs'>र्त्स्न्या…र्त्स्न्या</text>")
 }
@@ -78,7 +43,7 @@ table Place   | width: Int | room: Int {
 data Drawn { start: List<Letter>, end: List<Letter>?, width: F64 }
 
 fn drawn(letters: [Letter], place: Place) -> Drawn {
-  element = name(spelling(letters), 0, 0, 18, place.width).text()
+  element = label(spelling(letters), 0, 0, 18, place.width).text()
   [:start(tag), ..] = html.tokens(element) else panic("it has no tag")
   text = element.trim_suffix("</text>").cut('>').1 else panic("its tag doesn't end")
 
@@ -133,20 +98,4 @@ test "a name's start and end each fill half of its room, and the end gets an odd
   Drawn { start, end: some(end), .. } = drawn(letters, place) else panic("it wasn't cut")
   expect columns_of(start) <= start_room < columns_of(letters[..start.size + 1])
   expect columns_of(end) <= end_room < columns_of(letters.last_items(end.size + 1))
-}
-
-test "a paragraph runs from the right for a letter of any right-to-left writing, and no other" {
-  scripts = """
-    Adlm Arab Armi Avst Chrs Cprt Elym Gara Hatr Hebr Hung Khar Lydi Mand Mani Mend Merc Mero Narb
-    Nbat Nkoo Orkh Ougr Palm Phli Phlp Phnx Prti Rohg Samr Sarb Sidt Sogd Sogo Syrc Thaa Yezi
-    """
-  right_to_left = Set.of(scripts.words().map(label => "{label}"))
-  for code in 0..0x20000 {
-    letter = Char.of(u32(code)) else continue
-    if not unicode.is_letter(letter) { continue }
-
-    // The tatweel, which stretches a word, belongs to several of them.
-    expect direction.runs_right_to_left("{letter}")
-      == (right_to_left.has(unicode.script(letter).label) or letter == '\u{640}')
-  }
 }
