@@ -15,6 +15,7 @@ const label_height = 24
 const box_left = 26
 const box_width = slot_width - box_left - 3
 const box_height = slot_height - 6
+const box_top = -box_height / 2
 const box_middle = box_left + box_width / 2
 const badge_width = 28
 
@@ -67,10 +68,12 @@ pub fn Diagram.sprites(self, frame: Frame) -> List<Sprite> {
     at = @anchor(slot)
     match cell {
       :free | :continued(_) => {}
-      :just_freed(name, size) =>
-        sprites.push(@drawing("remains {slot}", :back, at, box("freed", name, "✕", size)))
+      :just_freed(name, size) => {
+        remains = box("freed", freed_outline(size), name, "✕")
+        sprites.push(@drawing("remains {slot}", :back, at, remains))
+      }
       :forwarding(name, size, to) => {
-        stub = box("forwarding", "→ slot {to}", none, size)
+        stub = box("forwarding", outline(size), "→ slot {to}", none)
         sprites.push(@drawing("remains {slot}", :back, at, stub))
         sprites.push(@arrow("forwarding {name}", "forwarding", @across(slot, to, -port_offset)))
       }
@@ -103,24 +106,27 @@ table box_class(status: Status, is_reachable: Bool) -> Str {
 
 fn object_box(occupant: Occupant) -> Html {
   badge: Text? = if occupant.status is :kept { "✓" } else { occupant.count.map(count => "{count}") }
-  box(box_class(occupant.status, occupant.is_reachable), occupant.name, badge, occupant.size)
+  class = box_class(occupant.status, occupant.is_reachable)
+  box(class, outline(occupant.size), occupant.name, badge)
 }
 
 // How far a box reaches below its first slot.
 fn overhang(size: ObjectSize) -> Int { (size - 1) * slot_pitch }
 
+fn outline(size: ObjectSize) -> Html {
+  "<rect x='{box_left}' y='{box_top}' width='{box_width}' height='{box_height + overhang(size)}' rx='5'/>"
+}
+
+// The freed class hides a box's outline, since a slot's own will do. Several slots need one to join
+// them. It's written out again because Html takes no text in a style.
+fn freed_outline(size: ObjectSize) -> Html {
+  if size == 1 { return outline(size) }
+  "<rect x='{box_left}' y='{box_top}' width='{box_width}' height='{box_height + overhang(size)}' rx='5' style='stroke: currentColor; fill: #fafafa'/>"
+}
+
 // The name and the badge are in the first slot, where the arrows arrive.
-fn box(class: Str, name: Str, badge: Text?, size: ObjectSize) -> Html {
-  (top, height) = (-box_height / 2, box_height + overhang(size))
-
-  // The freed class draws no outline, since a slot's own will do. Several slots need one to join
-  // them.
-  var inside: Html = if class == "freed" and size > 1 {
-    "<rect x='{box_left}' y='{top}' width='{box_width}' height='{height}' rx='5' style='stroke: currentColor; fill: #fafafa'/>"
-  } else {
-    "<rect x='{box_left}' y='{top}' width='{box_width}' height='{height}' rx='5'/>"
-  }
-
+fn box(class: Str, take shape: Html, name: Str, badge: Text?) -> Html {
+  var inside = shape
   reserved = if badge is none { 0 } else { badge_width }
   inside.add(names.label(name, box_middle - reserved / 2, 0, 18, box_width - reserved - 10))
   if badge is some(text) {

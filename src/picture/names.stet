@@ -12,13 +12,11 @@ pub fn label(text: Str, x: Int, y: Int, full_size: Int, width: Int) -> Html {
   while size > smallest_size and Font.code(size).width(text) > width { size -= 1 }
   cut = without_middle(text, font.code_columns(size, width))
   shown = direction.isolate(cut, text)
-  baseline = y + size / 3
-  if Font.code(size).width(cut) <= width {
-    return "<text class='name' x='{x}' y='{baseline}' font-size='{size}'>{shown}</text>"
-  }
 
-  // Its first and last letters alone are too wide, so they're squeezed.
-  "<text class='name' x='{x}' y='{baseline}' font-size='{size}' textLength='{width}' lengthAdjust='spacingAndGlyphs'>{shown}</text>"
+  // If its first and last letters alone are too wide, they're squeezed.
+  length: Int? = if Font.code(size).width(cut) > width { width } else { none }
+  squeeze: Str? = if length is none { none } else { "spacingAndGlyphs" }
+  "<text class='name' x='{x}' y='{y + size / 3}' font-size='{size}' textLength='{length}' lengthAdjust='{squeeze}'>{shown}</text>"
 }
 
 // The start and the end share the columns beside the …, and an odd one goes to the end. The first
