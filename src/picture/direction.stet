@@ -28,10 +28,14 @@ pub fn runs_right_to_left(text: Str) -> Bool {
 // Keeps the words of `text` in their order from left to right, in the rows that it was wrapped to.
 // Each row is ordered by itself, so each piece of a broken word is given the whole word's
 // direction.
+//
+// This follows the words through the rows, so wrapping has to keep every word's characters, in
+// order, and add none. It may break a word anywhere, and may change what's between two words, so
+// long as it doesn't join them on one row.
 pub fn isolate_words(text: Str, take rows: List<Text>) -> List<Text> {
   if not has_right_to_left(text) { return rows }
   words = unicode.split_where(text, is_between_words).filter(word => not word.is_empty())
-  var at = 0, bytes_shown = 0
+  var words_begun = 0, rest_of_word: Str = ""
   for edit row in rows {
     var isolated = ""
     for run in row.char_list().chunks_by(is_between_words) {
@@ -41,12 +45,14 @@ pub fn isolate_words(text: Str, take rows: List<Text>) -> List<Text> {
         continue
       }
 
-      isolated += isolate(piece, words[at])
-      bytes_shown += piece.size
-      if bytes_shown == words[at].size {
-        at += 1
-        bytes_shown = 0
+      if rest_of_word.is_empty() {
+        rest_of_word = words[words_begun]
+        words_begun += 1
       }
+
+      rest_of_word =
+        rest_of_word.strip_prefix(piece) else panic("wrapping leaves words as they are")
+      isolated += isolate(piece, words[words_begun - 1])
     }
 
     row = isolated

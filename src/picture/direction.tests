@@ -13,3 +13,12 @@ test "a paragraph runs from the right for a letter of any right-to-left writing,
       == (right_to_left.has(unicode.script(letter).label) or letter == '\u{640}')
   }
 }
+
+test "each piece of a word that's broken across rows gets the whole word's direction" {
+  expect isolate_words("a, \u{5d0}xy  z\u{5d1}", ["a, \u{5d0}", "x", "y z", "\u{5d1}"]) == [
+    "a, \u{2067}\u{5d0}\u{2069}",
+    "\u{2067}x\u{2069}",
+    "\u{2067}y\u{2069} \u{2066}z\u{2069}",
+    "\u{2066}\u{5d1}\u{2069}",
+  ]
+}

@@ -38,6 +38,7 @@ pub fn Font.width(self, text: Str) -> Int {
 // How many columns of code of this size fit in the width.
 pub fn code_columns(size: Int, width: Int) -> Int { width * 100 / (size * code_width) }
 
+// Only the spaces change, which `direction.isolate_words` relies on.
 pub fn Font.wrap(self, text: Str, width: Int) -> List<Text> {
   wrapping
     .at_spaces(text, F64(width), word => F64(@width(word)))
