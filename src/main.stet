@@ -58,14 +58,20 @@ fn draw(parsed: Script, options: Options) -> Text {
   }
 }
 
-// A script that's piped in has no path to compare, so this goes by what's in the file.
+// A script that's piped in has no path to compare, so this goes by what's in the file. It takes two
+// checks, since each catches a script that the other misses. Either fails if the file can't be
+// read, and so refuses it, since it may be a script.
 fn refuse_if_script(path: Path, source: [u8]) {
   existing = io.stat(path) else return
   if existing.kind is not :file or existing.size == 0 { return }
+
+  // The script that's being played may not begin with a command, if that's misspelled or it has
+  // only comments so far.
   if existing.size == source.size and io.read(path) == source {
     fail Unusable { message: "--out would overwrite the script" }
   }
 
+  // The file may be some other script, or one that was piped in with more lines after it.
   if begins_as_script(path) {
     fail Unusable { message: "--out would overwrite a file that begins as a script does" }
   }

@@ -29,9 +29,9 @@ type StatedCount = Size where 1 <= it <= 1000
 
 type BadLine { message: Text }
 
-const commands: List<Text> = [
-  "new", "link", "unlink", "drop", "free", "hold", "collect", "say", "title", "memory",
-]
+// The words that a line can start with. Both `parse` and `begins_with_command` go by this, so --out
+// spares a script that begins with any command that's added here.
+type Command = new | link | unlink | drop | free | hold | collect | say | title | memory
 
 const default_title = "Garbage collectors side by side"
 
@@ -49,15 +49,17 @@ pub fn parse(source: Str) -> Script {
   var title: Text? = none, memory_size: StatedCount? = none, lines = List<Line>()
   for index, line in plain_text(source).lines() {
     number = index + 1
-    (command, rest) = split_command(line)
+    (word, after_word) = split_first_word(line)
+    if word.is_empty() { continue }
     {
+      command = parse_command(word)
+      rest = without_comment(command, after_word)
       match command {
-        "" => {}
-        "title" if title is none => title = parse_words(command, rest)
-        "memory" if memory_size is none => memory_size = parse_slot_count(rest)
-        "title" | "memory" => fail BadLine { message: "a script can have only one {command} line" }
+        :title if title is none => title = parse_words(command, rest)
+        :memory if memory_size is none => memory_size = parse_slot_count(rest)
+        :title | :memory => fail BadLine { message: "a script can have only one {word} line" }
         else => {
-          text = "{command} {rest}"
+          text = "{word} {rest}"
           lines.push(Line { number, text: text.trim(), actions: parse_actions(command, rest) })
         }
       }
@@ -81,10 +83,16 @@ pub fn Script.has_large_object(self) -> Bool {
 // part of the file, and then this is none if the answer depends on the rest.
 pub fn begins_with_command(start: [u8], is_whole_file: Bool) -> Bool? {
   text = plain_text((if is_whole_file { start } else { start.trim_partial_char() }).utf8_lossy())
-  word = text.lines().map(line => split_command(line).0).first_where(first => first != "") else ""
-  may_go_on = not is_whole_file and text.ends_with(word)
-  if may_go_on and commands.any(command => command.starts_with(word)) { return none }
-  commands.has(word)
+  words = text.lines().map(line => split_first_word(line).0)
+  word = words.first_where(first => not first.is_empty()) else ""
+
+  // If nothing has been read after the word, or no word has been found yet, the rest of the file
+  // may add to it. Then `ne` could turn out to be `new`, and `new` to be `news`. But `<sv` is no
+  // command however it goes on, so there's no need to read more.
+  may_be_cut_off = not is_whole_file and text.ends_with(word)
+  could_be_command = Command.all.any(command => command.name.starts_with(word))
+  if may_be_cut_off and could_be_command { return none }
+  Command.from_name(word) is not none
 }
 
 // Drops a byte-order mark, and ends each line with LF, since `lines` doesn't know a lone CR.
@@ -100,34 +108,41 @@ fn slots_taken(action: Action) -> Size {
   if action is :create(_, size) { size } else { 0 }
 }
 
-// A # starts a comment, except in words for the audience, which may mention C#.
-fn split_command(line: Str) -> (Str, Str) {
-  (command, rest) =
-    unicode.split_prefix_where(unicode.trim(line), c => not c.is_space() and c != '#')
-  (command, unicode.trim(if command is "say" | "title" { rest } else { rest.cut('#').0 }))
+// The word is empty if the line is blank or only has a comment.
+fn split_first_word(line: Str) -> (Str, Str) {
+  unicode.split_prefix_where(unicode.trim(line), c => not c.is_space() and c != '#')
 }
 
-fn parse_actions(command: Str, rest: Str) -> List<Action> {
+fn parse_command(word: Str) -> Command {
+  if Command.from_name(word) is some(command) { return command }
+  var choices = Command.all.map(command => "{command.name}")
+  last = choices.remove(choices.size - 1)
+  fail BadLine { message: "'{word}' isn't a command: use {choices.join(", ")} or {last}" }
+}
+
+// A # starts a comment, except in words for the audience, which may mention C#.
+fn without_comment(command: Command, rest: Str) -> Str {
+  unicode.trim(if command is :say | :title { rest } else { rest.cut('#').0 })
+}
+
+fn parse_actions(command: Command, rest: Str) -> List<Action> {
   match command {
-    "new" => split_names(command, rest).map(parse_new)
-    "hold" => split_names(command, rest).map(word => Action.change(:hold(parse_name(word))))
-    "drop" => split_names(command, rest).map(word => Action.change(:drop(parse_name(word))))
-    "free" => split_names(command, rest).map(word => Action.free(parse_name(word)))
-    "link" => parse_chain(command, rest).map(((from, to)) => Action.change(:link(from, to)))
-    "unlink" => parse_chain(command, rest).map(((from, to)) => Action.change(:unlink(from, to)))
-    "say" => [:say(parse_words(command, rest))]
-    "collect" if rest.is_empty() => [:collect]
-    "collect" => fail BadLine { message: "expected nothing after collect" }
-    else => {
-      choices = "{commands[..commands.size - 1].join(", ")} or {commands[commands.size - 1]}"
-      fail BadLine { message: "'{command}' isn't a command: use {choices}" }
-    }
+    :new => split_names(command, rest).map(parse_new)
+    :hold => split_names(command, rest).map(word => Action.change(:hold(parse_name(word))))
+    :drop => split_names(command, rest).map(word => Action.change(:drop(parse_name(word))))
+    :free => split_names(command, rest).map(word => Action.free(parse_name(word)))
+    :link => parse_chain(command, rest).map(((from, to)) => Action.change(:link(from, to)))
+    :unlink => parse_chain(command, rest).map(((from, to)) => Action.change(:unlink(from, to)))
+    :say => [:say(parse_words(command, rest))]
+    :collect if rest.is_empty() => [:collect]
+    :collect => fail BadLine { message: "expected nothing after collect" }
+    :title | :memory => []  // These are settings, which `parse` keeps.
   }
 }
 
-fn parse_words(command: Str, rest: Str) -> Text {
+fn parse_words(command: Command, rest: Str) -> Text {
   if rest.is_empty() {
-    fail BadLine { message: "expected some words after {command}" }
+    fail BadLine { message: "expected some words after {command.name}" }
   }
 
   rest
@@ -141,9 +156,9 @@ fn parse_slot_count(text: Str) -> StatedCount {
   fail BadLine { message: "expected a number of slots from 1 to 1000, as in: memory 8" }
 }
 
-fn split_names(command: Str, rest: Str) -> List<Str> {
+fn split_names(command: Command, rest: Str) -> List<Str> {
   if rest.is_empty() {
-    fail BadLine { message: "expected one or more names, as in: {command} a b" }
+    fail BadLine { message: "expected one or more names, as in: {command.name} a b" }
   }
 
   unicode.words(rest)
@@ -162,10 +177,10 @@ fn parse_new(word: Str) -> Action {
 }
 
 // `a -> b -> c` gives (a, b) and (b, c).
-fn parse_chain(command: Str, rest: Str) -> List<(Text, Text)> {
+fn parse_chain(command: Command, rest: Str) -> List<(Text, Text)> {
   parts = rest.split_text("->").list()
   if parts.size < 2 or parts.any(part => unicode.words(part).size != 1) {
-    fail BadLine { message: "expected names joined by arrows, as in: {command} a -> b" }
+    fail BadLine { message: "expected names joined by arrows, as in: {command.name} a -> b" }
   }
 
   names = parts.map(part => parse_name(unicode.trim(part)))

@@ -140,6 +140,10 @@ test "with no memory line, there's no limit" {
   expect parse("new {names.join(":8 ")}").memory_size == 8001
 }
 
+test "a file may begin with any command" {
+  expect begins_with_command("{each(Command.all).name} a", true) == true
+}
+
 test "wherever a file is cut, its start gives the whole file's answer or none" {
   (source, expected) = each(
     ("\u{feff}# née\r\n\u{3000}\rnew\u{a0}a", true),
