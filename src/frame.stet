@@ -63,20 +63,15 @@ fn Frame.is_free(self, cell: Cell) -> Bool { @start_of(cell) is :free | :just_fr
 pub fn Frame.usage(self) -> Usage {
   claim result.used + result.free == @cells.size
 
-  Usage {
-    used: @cells.count(cell => not @is_free(cell)),
-    free: @cells.count(cell => @is_free(cell)),
-    garbage: @slots_where(occupant => not occupant.is_reachable),
-    leaked: @slots_where(occupant => occupant.status is :leaked),
+  var usage = Usage { used: 0, free: 0, garbage: 0, leaked: 0 }
+  for cell in @cells {
+    if @is_free(cell) { usage.free += 1 } else { usage.used += 1 }
+    :object(occupant) = cell else continue
+    if not occupant.is_reachable { usage.garbage += occupant.size }
+    if occupant.status is :leaked { usage.leaked += occupant.size }
   }
-}
 
-fn Frame.slots_where(self, is_counted: fn(Occupant) -> Bool) -> Int {
-  @cells.sum(cell => if cell is :object(occupant) and is_counted(occupant) {
-    occupant.size
-  } else {
-    0
-  })
+  usage
 }
 
 // How many objects are unreachable, whatever their sizes.

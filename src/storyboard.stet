@@ -15,11 +15,6 @@ pub data Scene {
 
 pub fn Scene.frame(self, method: Method) -> edit Frame { @frames[Int(method)] }
 
-// A method that has stopped goes on showing the frame in which it did, and gets no more turns.
-fn Scene.running_methods(self) -> List<Method> {
-  Method.all.filter(method => not @frame(method).has_stopped())
-}
-
 pub fn play(script: Script) -> List<Scene> {
   var scenes = List<Scene>()
   last = play_to_end(script, scene => scenes.push(scene))
@@ -42,15 +37,23 @@ pub fn play_to_end(script: Script, watch: fn(Scene)) -> Scene {
         fail Mistake { line_number: line.number, message: e.message }
       }
 
-      if action is :say(words) { scene.narration = words }
+      if action is :say(words) {
+        scene.narration = words
+        scene.is_routine = false
+        watch(scene)
+        continue
+      }
 
       reachable_before = replace(edit reachable, program.reachable())
-      turns = scene.running_methods()
-        .map(method => Turn { method, frames: lanes.play(method, action, line.number, reachable) })
+      turns = arrays.map(Method.all, method => {
+        // A method that has stopped goes on showing the frame in which it did.
+        if scene.frame(method).has_stopped() { return Turn { method, frames: [] } }
+        Turn { method, frames: lanes.play(method, action, line.number, reachable) }
+      })
 
       scene.is_routine = action is :create(_, _) | :change(_)
         and reachable.has_all(reachable_before)
-        and turns.all(turn => turn.frames is [only] and not only.has_stopped())
+        and turns.all(turn => turn.is_plain())
       side_by_side(edit scene, turns, watch)
     }
   }
@@ -61,13 +64,19 @@ pub fn play_to_end(script: Script, watch: fn(Scene)) -> Scene {
 // What one method shows of one action.
 data Turn { method: Method, frames: List<Frame> }
 
+// It takes no more than one step, in which the method doesn't stop.
+fn Turn.is_plain(self) -> Bool {
+  @frames.size <= 1 and not @frames.any(shown => shown.has_stopped())
+}
+
 // The methods start each action together, and one that finishes early waits for the others.
 // `scene` is left as the last of the scenes.
-fn side_by_side(edit scene: Scene, turns: [Turn], watch: fn(Scene)) {
+fn side_by_side(edit scene: Scene, take turns: [Turn; 3], watch: fn(Scene)) {
   var step = 0
   while step == 0 or turns.any(turn => step < turn.frames.size) {
-    for turn in turns {
-      if step < turn.frames.size { scene.frame(turn.method) = turn.frames[step] }
+    for edit turn in turns {
+      // A frame is large and is only shown once, so it's swapped in and not copied.
+      if step < turn.frames.size { swap(edit scene.frame(turn.method), edit turn.frames[step]) }
     }
 
     watch(scene)
@@ -78,8 +87,8 @@ fn side_by_side(edit scene: Scene, turns: [Turn], watch: fn(Scene)) {
 fn closing(take scene: Scene) -> Scene {
   scene.is_routine = false
   scene.line_number = none
-  for method in scene.running_methods() {
-    edit shown = scene.frame(method)
+  for edit shown in scene.frames {
+    if shown.has_stopped() { continue }
     shown.focus = none
     shown.caption = match shown.garbage_count() {
       0 => "The end. No garbage is left."

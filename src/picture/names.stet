@@ -10,11 +10,12 @@ const smallest_size = 10
 pub fn label(text: Str, x: Int, y: Int, full_size: Int, width: Int) -> Html {
   var size = full_size
   while size > smallest_size and Font.code(size).width(text) > width { size -= 1 }
-  cut = without_middle(text, font.code_columns(size, width))
+  is_smallest = size == smallest_size
+  cut: Text = if is_smallest { without_middle(text, font.code_columns(size, width)) } else { text }
   shown = direction.isolate(cut, text)
 
   // If its first and last letters alone are too wide, they're squeezed.
-  length: Int? = if Font.code(size).width(cut) > width { width } else { none }
+  length: Int? = if is_smallest and Font.code(size).width(cut) > width { width } else { none }
   squeeze: Str? = if length is none { none } else { "spacingAndGlyphs" }
   "<text class='name' x='{x}' y='{y + size / 3}' font-size='{size}' textLength='{length}' lengthAdjust='{squeeze}'>{shown}</text>"
 }
