@@ -23,6 +23,19 @@ test "--map obeys -o, and can't be used with --step" with scenarios {
   })
 }
 
+test "--map of the first example in README.md" with scenarios {
+  source = """
+    title A ring
+    memory 4
+    new a b c
+    link a -> b -> a
+    say Now the program forgets a and b.
+    drop a b    # counting keeps them
+    collect     # the other two don't
+    """
+  expect_map(source, ["counting: a b c .", "marking: . . c .", "copying: c . . ."])
+}
+
 test "--map of an empty script has its one free slot" with scenarios {
   expect_map("", ["counting: .", "marking: .", "copying: ."])
 }
