@@ -1,5 +1,4 @@
 // Plays a script under all three methods, and lines their frames up as scenes.
-import arrays
 import ./frame { Frame }
 import ./lanes/lanes { Lanes }
 import ./methods { Method }
@@ -7,7 +6,7 @@ import ./program { Program }
 import ./script { Mistake, Script }
 
 pub data Scene {
-  frames: [Frame; 3],        // One for each method, which `frame` finds.
+  frames: List<Frame>,       // One for each method, which `frame` finds.
   line_number: Int? = none,  // The opening and closing scenes are at no line.
   narration: Text = "",
   is_routine: Bool = false,  // It only builds the objects up: nothing is lost, collected or said.
@@ -26,7 +25,7 @@ pub fn play(script: Script) -> List<Scene> {
 // memories, so this holds on to no more than one action's frames.
 pub fn play_to_end(script: Script, watch: fn(Scene)) -> Scene {
   var program = Program(script.memory_size), lanes = Lanes(script.memory_size)
-  var scene = Scene { frames: arrays.map(Method.all, method => lanes.opening(method)) }
+  var scene = Scene { frames: Method.all.map(method => lanes.opening(method)) }
   var reachable = Set<Text>()
   watch(scene)
 
@@ -45,7 +44,7 @@ pub fn play_to_end(script: Script, watch: fn(Scene)) -> Scene {
       }
 
       reachable_before = replace(edit reachable, program.reachable())
-      turns = arrays.map(Method.all, method => {
+      turns = Method.all.map(method => {
         // A method that has stopped goes on showing the frame in which it did.
         if scene.frame(method).has_stopped() { return Turn { method, frames: [] } }
         Turn { method, frames: lanes.play(method, action, line.number, reachable) }
@@ -71,7 +70,7 @@ fn Turn.is_plain(self) -> Bool {
 
 // The methods start each action together, and one that finishes early waits for the others.
 // `scene` is left as the last of the scenes.
-fn side_by_side(edit scene: Scene, take turns: [Turn; 3], watch: fn(Scene)) {
+fn side_by_side(edit scene: Scene, take turns: List<Turn>, watch: fn(Scene)) {
   var step = 0
   while step == 0 or turns.any(turn => step < turn.frames.size) {
     for edit turn in turns {
